@@ -1,0 +1,23 @@
+# Notes
+
+## Open questions
+SPEC.md is a short brief, so these were decided here. The owner may want them otherwise.
+
+- **Which trace format?** None is named. The input is a plain text format of our own, for one
+  processor. A vendor's format needs a converter, and each core needs a trace of its own.
+- **What is brief, and how far is "around"?** Both are options, in ticks. A call is brief by its
+  running time, so one that was blocked for a long while can still be folded.
+- **Are interrupts and task switches folded too?** A brief interrupt is folded like a brief call.
+  Task switches are always kept.
+- **Whose detail is kept around a missed deadline?** Every task's and every interrupt's, since the
+  cause is usually outside the task that was late.
+- **Who ran during a gap?** Nobody knows, so a gap's ticks are in nobody's total.
+
+## Rules that must always hold
+1. Each task's total running ticks are the same before and after thinning.
+2. Output spans always nest properly.
+3. A call still open when its task misses a deadline is never folded away, however short it is.
+4. Nothing that happened just before or just after a missed deadline is folded.
+5. A summary has the exact count and running time of its calls, without the time that they spent
+   interrupted or switched out.
+6. Lost events leave a marked gap, and no span reaches across it.
