@@ -1,0 +1,3 @@
+# thin-trace
+
+Shrinks the execution trace of a real-time system. SPEC.md has the brief.

@@ -1,0 +1,23 @@
+// These tests run the real main on a simulated machine.
+import server/scenarios { CommandResult, run_command }
+
+fn with_tool(scene: fn()) {
+  scenarios.run(main, autostart: false, files: [("in", "0 switch a\n5 enter f\n9 exit f\n")], scene)
+}
+
+test "a damaged line is reported by its number" with scenarios {
+  with_tool(() => {
+    result = run_command("", input: "# A comment\n5 enter f\n4 exit f\n")
+    expect result.exit_code == 1
+    expect result.stderr == "thin-trace: line 3: the tick is earlier than the one before it\n"
+  })
+}
+
+test "a missing file or a wrong option exits with 2" with scenarios {
+  with_tool(() => {
+    expect run_command("in").exit_code == 0
+    expect run_command("x")
+      == CommandResult { exit_code: 2, stderr: "thin-trace: \"x\": no such file or folder\n" }
+    expect run_command("--nothing").exit_code == 2
+  })
+}
