@@ -1,24 +1,58 @@
-// The command: it reads the options and the trace, and reports what went wrong.
+// The command: it reads the options and the trace, prints the rows, and reports what went wrong.
 import cli
 import io
 import system
+import ./rows { Row }
+import ./thinner { Thinner }
 import ./trace
+import ./tsv
 
-// Checks a scheduler trace.
+// Shrinks a scheduler trace by folding runs of brief calls into summaries.
 data Options {
   file: cli.FileOrDash?,  // the trace, or else standard input
 }
 
 Options is cli.Cli { file as "FILE" }
 
-data BadLine { number: Int, problem: trace.Problem }
+type Failure =
+  | bad_line(number: Int, problem: trace.Problem)
+  | read_failed(io.Error)
+  | write_failed(io.Error)
+
+fn thin(options: Options, print: fn([u8]) fails Failure) {
+  var parser = trace.Parser(), thinner = Thinner(), ready = List<Row>(), number = 0
+  input = io.reader_or_stdin(options.file?.path()) catch e { fail Failure.read_failed(e) }
+  print(tsv.header)
+
+  input.each_line(line => {
+    number += 1
+    parsed = parser.parse(line) catch problem { fail Failure.bad_line(number, problem) }
+    if parsed is some(event) { thinner.add(event, edit ready) }
+    print_rows(edit ready, parser.names, print)
+  }) catch io.Error(e) {
+    fail Failure.read_failed(e)
+  }
+
+  thinner.finish(edit ready)
+  print_rows(edit ready, parser.names, print)
+}
+
+// Prints the rows, and empties the list.
+fn print_rows(edit ready: List<Row>, names: trace.Names, print: fn([u8]) fails Failure) {
+  if ready.is_empty() { return }
+
+  var text = ""
+  for row in ready { tsv.add_row(edit text, row, names) }
+  ready.clear()
+  print(text)
+}
 
 fn run(options: Options) {
-  var parser = trace.Parser(), number = 0
-  io.reader_or_stdin(options.file?.path()).each_line(line => {
-    number += 1
-    _ = parser.parse(line) catch problem { fail BadLine { number, problem } }
-  })
+  io.with_stdout(add => {
+    thin(options, bytes => add(bytes) catch e { fail Failure.write_failed(e) })
+  }) catch io.Error(e) {
+    fail Failure.write_failed(e)
+  }
 }
 
 fn report(exit_code: u8, message: Str) -> u8 {
@@ -27,10 +61,11 @@ fn report(exit_code: u8, message: Str) -> u8 {
 
 fn main() -> u8 {
   options = cli.read<Options>("thin-trace") catch e { return cli.report(e) }
-  run(options) catch e {
-    return match e {
-      BadLine(bad) => report(1, "line {bad.number}: {bad.problem.message}")
-      io.Error(error) => report(2, "{error}")
+  run(options) catch failure {
+    return match failure {
+      :bad_line(number, problem) => report(1, "line {number}: {problem.message}")
+      :read_failed(e) => report(2, "{e}")
+      :write_failed(e) => report(3, "the output is incomplete: {e}")
     }
   }
 

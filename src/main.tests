@@ -1,5 +1,5 @@
 // These tests run the real main on a simulated machine.
-import server/scenarios { CommandResult, run_command }
+import server/scenarios { CommandResult, run_command, start_command }
 
 fn with_tool(scene: fn()) {
   scenarios.run(main, autostart: false, files: [("in", "0 switch a\n5 enter f\n9 exit f\n")], scene)
@@ -19,5 +19,27 @@ test "a missing file or a wrong option exits with 2" with scenarios {
     expect run_command("x")
       == CommandResult { exit_code: 2, stderr: "thin-trace: \"x\": no such file or folder\n" }
     expect run_command("--nothing").exit_code == 2
+  })
+}
+
+test "a file and standard input give the same table" with scenarios {
+  expected = """
+    kind\ttrack\tstart\tend\tticks\town\tcount\tnested\tcut\tname
+    call\ttask:a\t5\t9\t4\t4\t1\t-\t-\tf
+    turn\tcpu\t0\t9\t9\t-\t-\t-\t-\ttask:a
+    total\ttask:a\t-\t-\t9\t5\t-\t-\t-\t-
+
+    """
+  with_tool(() => {
+    expect run_command(each("in", "-", ""), input: "0 switch a\r\n5 enter f\r\n9 exit f")
+      == CommandResult { stdout: expected }
+  })
+}
+
+test "a reader that goes away ends the tool with 141" with scenarios {
+  with_tool(() => {
+    process = start_command("in")
+    process.close_output()
+    expect process.wait_for_exit(1m) == 141
   })
 }

@@ -1,0 +1,17 @@
+import ./rows { Row }
+import ./thinner { Thinner }
+import ./trace
+import ./tsv
+
+// Thins a trace whose lines are separated by commas. Returns its rows, with spaces for tabs.
+pub fn thin(lines: Str) -> List<Text> {
+  var parser = trace.Parser(), thinner = Thinner(), out = List<Row>()
+  for line in lines.split(',') {
+    if parser.parse(line) is some(event) { thinner.add(event, edit out) }
+  }
+
+  thinner.finish(edit out)
+  var text = ""
+  for row in out { tsv.add_row(edit text, row, parser.names) }
+  text.lines().map(line => line.replace("\t", " "))
+}

@@ -1,0 +1,25 @@
+// What a thinned trace is made of.
+import ./trace { Name, Ticks }
+
+// Every row is on one track, as a viewer would draw it.
+pub type TrackId =
+  | cpu      // task switches
+  | unknown  // whichever task runs before the trace has named one
+  | task(Name)
+
+// Which end of a call the trace didn't show.
+pub type Cut = start | end
+
+pub data Call {
+  callee: Name,
+  ticks: Ticks,  // its running time, with that of the calls that it made
+  own: Ticks,    // its running time without theirs
+  cut: Cut?,
+}
+
+pub type Detail =
+  | call(Call)
+  | turn(task: TrackId, ticks: Ticks)  // from one task switch to the next
+  | total(ticks: Ticks, own: Ticks)    // `own` is the time that was spent outside any call
+
+pub data Row { track: TrackId, start: Ticks, end: Ticks, detail: Detail }

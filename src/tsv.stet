@@ -1,0 +1,28 @@
+// Writes rows as tab-separated values. A column that doesn't apply has a dash.
+import ./rows { Row, TrackId }
+import ./trace { Names }
+
+pub const header = "kind\ttrack\tstart\tend\tticks\town\tcount\tnested\tcut\tname\n"
+
+pub fn add_row(edit text: Text, row: Row, names: Names) {
+  track = label(row.track, names)
+  match row.detail {
+    :call(call) => {
+      cut = call.cut?.name else "-"
+      text.add("call\t{track}\t{row.start}\t{row.end}\t{call.ticks}\t{call.own}\t1\t-\t{cut}")
+      text.add("\t{names.text(call.callee)}\n")
+    }
+    :turn(task, ticks) => {
+      text.add("turn\t{track}\t{row.start}\t{row.end}\t{ticks}\t-\t-\t-\t-\t{label(task, names)}\n")
+    }
+    :total(ticks, own) => text.add("total\t{track}\t-\t-\t{ticks}\t{own}\t-\t-\t-\t-\n")
+  }
+}
+
+fn label(track: TrackId, names: Names) -> Text {
+  match track {
+    :cpu => "cpu"
+    :unknown => "unknown"
+    :task(name) => "task:{names.text(name)}"
+  }
+}
