@@ -21,3 +21,9 @@ SPEC.md is a short brief, so these were decided here. The owner may want them ot
 5. A summary has the exact count and running time of its calls, without the time that they spent
    interrupted or switched out.
 6. Lost events leave a marked gap, and no span reaches across it.
+
+## Other rules
+- An exit that skips over open calls, as a long jump does, ends them too, and they're cut at the end.
+- An exit with no entry is cut at the start. If its task has no open call, it's drawn from the start
+  of the trace. Otherwise it has no length.
+- Calls of the unknown task are cut off at the next switch.

@@ -15,3 +15,8 @@ pub fn thin(lines: Str) -> List<Text> {
   for row in out { tsv.add_row(edit text, row, parser.names) }
   text.lines().map(line => line.replace("\t", " "))
 }
+
+// The same, without the turns and totals.
+pub fn spans(lines: Str) -> List<Text> {
+  thin(lines).filter(row => not row.starts_with("turn") and not row.starts_with("total"))
+}

@@ -6,10 +6,15 @@ import ./track { Track }
 // A task's time from one switch to the next.
 data Turn { task: TrackId, start: Ticks, ticks: Ticks = 0 }
 
-pub type Scheduler { now: Ticks, turn: Turn, tracks: Map<TrackId, Track> = Map() }
+pub type Scheduler {
+  now: Ticks,
+  since: Ticks,  // when the trace began
+  turn: Turn,
+  tracks: Map<TrackId, Track> = Map(),
+}
 
 pub fn Scheduler.new(start: Ticks) -> Scheduler {
-  Scheduler { now: start, turn: Turn { task: :unknown, start } }
+  Scheduler { now: start, since: start, turn: Turn { task: :unknown, start } }
 }
 
 pub fn Scheduler.apply(edit self, event: Event, edit out: List<Row>) {
@@ -31,7 +36,8 @@ pub fn Scheduler.finish(edit self, edit out: List<Row>) {
 }
 
 fn Scheduler.track(edit self, id: TrackId) -> edit Track {
-  @tracks.get_or_insert_by(id, () => Track(id))
+  since = @since
+  @tracks.get_or_insert_by(id, () => Track(id, since))
 }
 
 fn Scheduler.run_until(edit self, at: Ticks) {

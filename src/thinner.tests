@@ -1,5 +1,5 @@
 // The columns are: kind track start end ticks own count nested cut name.
-import ./helpers { thin }
+import ./helpers { spans, thin }
 
 test "an empty trace has no rows" { expect thin("").is_empty() }
 
@@ -33,5 +33,30 @@ test "what comes before the first switch belongs to an unknown task" {
     "turn cpu 104 104 0 - - - - task:a",
     "total unknown - - 4 0 - - - -",
     "total task:a - - 0 0 - - - -",
+  ]
+}
+
+test "a call that began before the trace holds all that came since" {
+  expect spans("10 switch a, 11 enter f, 13 exit f, 17 exit g, 25 exit main") == [
+    "call task:a 11 13 2 2 1 - - f",
+    "call task:a 10 17 7 5 1 - start g",
+    "call task:a 10 25 15 8 1 - start main",
+  ]
+}
+
+test "a long jump cuts off the calls that it leaves, up to the innermost of that name" {
+  expect spans("0 switch a, 0 enter f, 1 enter f, 2 enter g, 3 enter h, 5 exit f, 9 exit f") == [
+    "call task:a 3 5 2 2 1 - end h",
+    "call task:a 2 5 3 1 1 - end g",
+    "call task:a 1 5 4 1 1 - - f",
+    "call task:a 0 9 9 5 1 - - f",
+  ]
+}
+
+test "a stray exit inside a call leaves that call alone" {
+  expect spans("0 switch a, 0 enter f, 1 enter g, 2 exit g, 3 exit g, 9 exit f") == [
+    "call task:a 1 2 1 1 1 - - g",
+    "call task:a 3 3 0 0 1 - start g",
+    "call task:a 0 9 9 8 1 - - f",
   ]
 }
