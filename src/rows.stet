@@ -6,12 +6,16 @@ pub type TrackId =
   | cpu      // task switches
   | unknown  // whichever task runs before the trace has named one
   | task(Name)
+  | interrupt(Name)
+
+// An interrupt is a call of its handler, on the interrupt's own track.
+pub type Callee = function(Name) | handler
 
 // Which end of a call the trace didn't show.
 pub type Cut = start | end
 
 pub data Call {
-  callee: Name,
+  callee: Callee,
   ticks: Ticks,  // its running time, with that of the calls that it made
   own: Ticks,    // its running time without theirs
   cut: Cut?,

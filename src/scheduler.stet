@@ -10,6 +10,7 @@ pub type Scheduler {
   now: Ticks,
   since: Ticks,  // when the trace began
   turn: Turn,
+  interrupts: List<TrackId> = [],  // those being handled, with the innermost last
   tracks: Map<TrackId, Track> = Map(),
 }
 
@@ -22,10 +23,12 @@ pub fn Scheduler.apply(edit self, event: Event, edit out: List<Row>) {
 
   @run_until(event.at)
   match event.action {
-    :enter(function) => @track(@turn.task).enter(function, event.at)
-    :exit(function) => @track(@turn.task).exit(function, event.at, edit out)
+    :enter(name) => @track(@running()).enter(:function(name), event.at)
+    :exit(name) => @track(@running()).exit(:function(name), event.at, edit out)
     :switch(task) => @switch_to(:task(task), edit out)
-    :irq(_) | :iret(_) | :miss(_) | :lost(_) => {}
+    :irq(name) => @begin_interrupt(:interrupt(name), edit out)
+    :iret(name) => @end_interrupt(:interrupt(name), edit out)
+    :miss(_) | :lost(_) => {}
   }
 }
 
@@ -34,6 +37,8 @@ pub fn Scheduler.finish(edit self, edit out: List<Row>) {
   @switch_to(:unknown, edit out)
   for _, edit track in @tracks { track.finish(@now, edit out) }
 }
+
+fn Scheduler.running(self) -> TrackId { @interrupts.last() else @turn.task }
 
 fn Scheduler.track(edit self, id: TrackId) -> edit Track {
   since = @since
@@ -44,8 +49,8 @@ fn Scheduler.run_until(edit self, at: Ticks) {
   elapsed = at - @now
   if elapsed == 0 { return }
 
-  @track(@turn.task).charge(elapsed)
-  @turn.ticks += elapsed
+  @track(@running()).charge(elapsed)
+  if @interrupts.is_empty() { @turn.ticks += elapsed }
   @now = at
 }
 
@@ -67,4 +72,33 @@ fn Scheduler.switch_to(edit self, task: TrackId, edit out: List<Row>) {
   // Even a task that runs for no time has a total.
   if task != :unknown { _ = @track(task) }
   @turn = Turn { task, start: now }
+}
+
+fn Scheduler.begin_interrupt(edit self, id: TrackId, edit out: List<Row>) {
+  now = @now
+
+  // An interrupt can't interrupt itself, so its last return must be missing from the trace.
+  while @track(id).is_in(:handler) { @abandon_interrupt(edit out) }
+
+  @track(id).enter(:handler, now)
+  @interrupts.push(id)
+}
+
+fn Scheduler.end_interrupt(edit self, id: TrackId, edit out: List<Row>) {
+  now = @now
+  if not @track(id).is_in(:handler) {
+    @track(id).mark_stray_exit(:handler, now, edit out)
+    return
+  }
+
+  while @running() != id { @abandon_interrupt(edit out) }
+  @track(id).exit(:handler, now, edit out)
+  @interrupts.pop()
+}
+
+// Ends the innermost interrupt, whose return the trace doesn't show.
+fn Scheduler.abandon_interrupt(edit self, edit out: List<Row>) {
+  now = @now
+  id = @interrupts.pop() else panic("a track is in its handler only while it's in `interrupts`")
+  @track(id).cut_off(now, edit out)
 }

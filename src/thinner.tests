@@ -60,3 +60,41 @@ test "a stray exit inside a call leaves that call alone" {
     "call task:a 0 9 9 8 1 - - f",
   ]
 }
+
+test "time spent interrupted goes to the interrupt, even in another interrupt" {
+  lines = "0 switch a, 0 enter f, 1 irq uart, 2 enter g, 4 irq timer, 8 iret timer, 16 exit g, "
+    + "32 iret uart, 64 exit f"
+  expect thin(lines) == [
+    "call irq:timer 4 8 4 4 1 - - irq:timer",
+    "call irq:uart 2 16 10 10 1 - - g",
+    "call irq:uart 1 32 27 17 1 - - irq:uart",
+    "call task:a 0 64 33 33 1 - - f",
+    "turn cpu 0 64 33 - - - - task:a",
+    "total task:a - - 33 0 - - - -",
+    "total irq:uart - - 27 0 - - - -",
+    "total irq:timer - - 4 0 - - - -",
+  ]
+}
+
+test "a switch inside an interrupt chooses the task that runs after it" {
+  expect thin("0 switch a, 1 irq timer, 3 switch b, 7 iret timer, 15 switch a").last_items(3) == [
+    "total task:a - - 1 1 - - - -",
+    "total irq:timer - - 6 0 - - - -",
+    "total task:b - - 8 8 - - - -",
+  ]
+}
+
+test "an interrupt whose return is missing ends when it comes again, or when an outer one ends" {
+  expect spans("0 irq x, 1 irq y, 3 irq x, 4 irq y, 9 iret x, 20 iret y") == [
+    "call irq:y 1 3 2 2 1 - end irq:y",
+    "call irq:x 0 3 1 1 1 - end irq:x",
+    "call irq:y 4 9 5 5 1 - end irq:y",
+    "call irq:x 3 9 1 1 1 - - irq:x",
+    "call irq:y 20 20 0 0 1 - start irq:y",
+  ]
+}
+
+test "a function that's named after its interrupt isn't mistaken for it" {
+  expect spans("0 irq x, 1 exit x, 3 iret x")
+    == ["call irq:x 1 1 0 0 1 - start x", "call irq:x 0 3 3 3 1 - - irq:x"]
+}

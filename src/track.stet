@@ -1,10 +1,10 @@
-// One task's call stack and running time.
-import ./rows { Call, Cut, Row, TrackId }
-import ./trace { Name, Ticks }
+// The call stack and running time of one task or interrupt.
+import ./rows { Call, Callee, Cut, Row, TrackId }
+import ./trace { Ticks }
 
 // A call that hasn't ended yet.
 data Frame {
-  callee: Name,
+  callee: Callee,
   start: Ticks,
   ticks_at_start: Ticks,  // the track's `ticks` when it began
   caller_own: Ticks,      // the track's `own` when it began
@@ -18,7 +18,7 @@ pub type Track {
   open: List<Frame> = [],
 
   // How many frames each callee has. Without it, every stray exit would search the whole stack.
-  open_counts: Map<Name, Int> = Map(),
+  open_counts: Map<Callee, Int> = Map(),
 }
 
 pub fn Track.new(id: TrackId, since: Ticks) -> Track { Track { id, since } }
@@ -29,15 +29,15 @@ pub fn Track.charge(edit self, ticks: Ticks) {
   @own += ticks
 }
 
-pub fn Track.enter(edit self, callee: Name, at: Ticks) {
+pub fn Track.enter(edit self, callee: Callee, at: Ticks) {
   @open.push(Frame { callee, start: at, ticks_at_start: @ticks, caller_own: @own })
   @open_counts.increment(callee)
   @own = 0
 }
 
-pub fn Track.is_in(self, callee: Name) -> Bool { (@open_counts.get(callee) else 0) > 0 }
+pub fn Track.is_in(self, callee: Callee) -> Bool { (@open_counts.get(callee) else 0) > 0 }
 
-pub fn Track.exit(edit self, callee: Name, at: Ticks, edit out: List<Row>) {
+pub fn Track.exit(edit self, callee: Callee, at: Ticks, edit out: List<Row>) {
   if @is_in(callee) {
     // Calls inside it that haven't exited were left by a long jump or an exception.
     while @open[@open.size - 1].callee != callee { @write_call(at, :end, edit out) }
@@ -50,14 +50,14 @@ pub fn Track.exit(edit self, callee: Name, at: Ticks, edit out: List<Row>) {
 }
 
 // Ends a call that was already running when the trace began, and so holds all that came since.
-fn Track.exit_earlier_call(edit self, callee: Name, at: Ticks, edit out: List<Row>) {
+fn Track.exit_earlier_call(edit self, callee: Callee, at: Ticks, edit out: List<Row>) {
   call = Call { callee, ticks: @ticks, own: @own, cut: :start }
   out.push(Row { track: @id, start: @since, end: at, detail: :call(call) })
   @own = 0
 }
 
 // Shows an exit whose entry went missing as a call of no length.
-fn Track.mark_stray_exit(edit self, callee: Name, at: Ticks, edit out: List<Row>) {
+pub fn Track.mark_stray_exit(edit self, callee: Callee, at: Ticks, edit out: List<Row>) {
   @enter(callee, at)
   @write_call(at, :start, edit out)
 }

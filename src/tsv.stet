@@ -10,7 +10,10 @@ pub fn add_row(edit text: Text, row: Row, names: Names) {
     :call(call) => {
       cut = call.cut?.name else "-"
       text.add("call\t{track}\t{row.start}\t{row.end}\t{call.ticks}\t{call.own}\t1\t-\t{cut}")
-      text.add("\t{names.text(call.callee)}\n")
+      match call.callee {
+        :function(name) => text.add("\t{names.text(name)}\n")
+        :handler => text.add("\t{track}\n")
+      }
     }
     :turn(task, ticks) => {
       text.add("turn\t{track}\t{row.start}\t{row.end}\t{ticks}\t-\t-\t-\t-\t{label(task, names)}\n")
@@ -24,5 +27,6 @@ fn label(track: TrackId, names: Names) -> Text {
     :cpu => "cpu"
     :unknown => "unknown"
     :task(name) => "task:{names.text(name)}"
+    :interrupt(name) => "irq:{names.text(name)}"
   }
 }
