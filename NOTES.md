@@ -29,3 +29,5 @@ SPEC.md is a short brief, so these were decided here. The owner may want them ot
 - Calls of the unknown task are cut off at the next switch.
 - An interrupt never nests in itself. If it comes again before its `iret`, or an outer one returns
   first, it's cut off there. An `iret` with no `irq` is cut at the start, and has no length.
+- A call that's cut is never folded, since its length isn't known. Nor is any caller of a kept call.
+- A brief call with no brief neighbor is a summary of one.

@@ -2,17 +2,19 @@
 import cli
 import io
 import system
+import ./policy { Policy }
 import ./rows { Row }
 import ./thinner { Thinner }
-import ./trace
+import ./trace { Ticks }
 import ./tsv
 
 // Shrinks a scheduler trace by folding runs of brief calls into summaries.
 data Options {
   file: cli.FileOrDash?,  // the trace, or else standard input
+  brief: Ticks = 100,     // fold calls that run for fewer ticks than this
 }
 
-Options is cli.Cli { file as "FILE" }
+Options is cli.Cli { file as "FILE", brief as "--brief TICKS" }
 
 type Failure =
   | bad_line(number: Int, problem: trace.Problem)
@@ -20,7 +22,8 @@ type Failure =
   | write_failed(io.Error)
 
 fn thin(options: Options, print: fn([u8]) fails Failure) {
-  var parser = trace.Parser(), thinner = Thinner(), ready = List<Row>(), number = 0
+  var thinner = Thinner(Policy { brief: options.brief })
+  var parser = trace.Parser(), ready = List<Row>(), number = 0
   input = io.reader_or_stdin(options.file?.path()) catch e { fail Failure.read_failed(e) }
   print(tsv.header)
 

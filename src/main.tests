@@ -18,15 +18,15 @@ test "a missing file or a wrong option exits with 2" with scenarios {
     expect run_command("in").exit_code == 0
     expect run_command("x")
       == CommandResult { exit_code: 2, stderr: "thin-trace: \"x\": no such file or folder\n" }
-    expect run_command("--nothing").exit_code == 2
+    expect run_command(each("--nothing", "--brief -1", "--brief soon")).exit_code == 2
   })
 }
 
 test "a file and standard input give the same table" with scenarios {
   expected = """
     kind\ttrack\tstart\tend\tticks\town\tcount\tnested\tcut\tname
-    call\ttask:a\t5\t9\t4\t4\t1\t-\t-\tf
     turn\tcpu\t0\t9\t9\t-\t-\t-\t-\ttask:a
+    summary\ttask:a\t5\t9\t4\t4\t1\t0\t-\tf
     total\ttask:a\t-\t-\t9\t5\t-\t-\t-\t-
 
     """
@@ -41,5 +41,12 @@ test "a reader that goes away ends the tool with 141" with scenarios {
     process = start_command("in")
     process.close_output()
     expect process.wait_for_exit(1m) == 141
+  })
+}
+
+test "--brief sets which calls are folded" with scenarios {
+  with_tool(() => {
+    expect run_command("in --brief 5").stdout.contains("summary\t")
+    expect run_command("in --brief 4").stdout.contains("call\t")
   })
 }

@@ -21,8 +21,17 @@ pub data Call {
   cut: Cut?,
 }
 
+// A run of brief calls that one caller made, one after another.
+pub data Summary {
+  callee: Callee?,  // none unless they all called the same thing
+  ticks: Ticks,     // their running time, without the time between them
+  count: Int,
+  nested: Int,  // how many more calls were folded inside them
+}
+
 pub type Detail =
   | call(Call)
+  | summary(Summary)
   | turn(task: TrackId, ticks: Ticks)  // from one task switch to the next
   | total(ticks: Ticks, own: Ticks)    // `own` is the time that was spent outside any call
 

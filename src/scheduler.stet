@@ -1,4 +1,5 @@
 // Follows who has the processor, and hands each event and each tick to that one's track.
+import ./policy { Policy }
 import ./rows { Row, TrackId }
 import ./trace { Event, Ticks }
 import ./track { Track }
@@ -18,16 +19,16 @@ pub fn Scheduler.new(start: Ticks) -> Scheduler {
   Scheduler { now: start, since: start, turn: Turn { task: :unknown, start } }
 }
 
-pub fn Scheduler.apply(edit self, event: Event, edit out: List<Row>) {
+pub fn Scheduler.apply(edit self, event: Event, policy: Policy, edit out: List<Row>) {
   require event.at >= @now
 
   @run_until(event.at)
   match event.action {
     :enter(name) => @track(@running()).enter(:function(name), event.at)
-    :exit(name) => @track(@running()).exit(:function(name), event.at, edit out)
+    :exit(name) => @track(@running()).exit(:function(name), event.at, policy, edit out)
     :switch(task) => @switch_to(:task(task), edit out)
     :irq(name) => @begin_interrupt(:interrupt(name), edit out)
-    :iret(name) => @end_interrupt(:interrupt(name), edit out)
+    :iret(name) => @end_interrupt(:interrupt(name), policy, edit out)
     :miss(_) | :lost(_) => {}
   }
 }
@@ -84,7 +85,7 @@ fn Scheduler.begin_interrupt(edit self, id: TrackId, edit out: List<Row>) {
   @interrupts.push(id)
 }
 
-fn Scheduler.end_interrupt(edit self, id: TrackId, edit out: List<Row>) {
+fn Scheduler.end_interrupt(edit self, id: TrackId, policy: Policy, edit out: List<Row>) {
   now = @now
   if not @track(id).is_in(:handler) {
     @track(id).mark_stray_exit(:handler, now, edit out)
@@ -92,7 +93,7 @@ fn Scheduler.end_interrupt(edit self, id: TrackId, edit out: List<Row>) {
   }
 
   while @running() != id { @abandon_interrupt(edit out) }
-  @track(id).exit(:handler, now, edit out)
+  @track(id).exit(:handler, now, policy, edit out)
   @interrupts.pop()
 }
 

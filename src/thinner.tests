@@ -98,3 +98,41 @@ test "a function that's named after its interrupt isn't mistaken for it" {
   expect spans("0 irq x, 1 exit x, 3 iret x")
     == ["call irq:x 1 1 0 0 1 - start x", "call irq:x 0 3 3 3 1 - - irq:x"]
 }
+
+test "a run of brief calls becomes one summary, and a long call ends the run" {
+  lines = "0 switch a, 1 enter f, 3 exit f, 5 enter g, 6 enter h, 7 exit h, 14 exit g, "
+    + "20 enter slow, 30 exit slow, 31 enter f, 32 exit f, 40 enter f, 42 exit f"
+  expect spans(lines, brief: 10) == [
+    "summary task:a 1 14 11 11 2 1 - -",
+    "call task:a 20 30 10 10 1 - - slow",
+    "summary task:a 31 42 3 3 2 0 - f",
+  ]
+}
+
+test "a summary leaves out the time spent interrupted or switched out" {
+  lines = "0 switch a, 0 enter f, 1 irq x, 501 iret x, 502 exit f, "
+    + "503 enter f, 504 switch b, 900 switch a, 902 exit f"
+  expect spans(lines, brief: 10)
+    == ["call irq:x 1 501 500 500 1 - - irq:x", "summary task:a 0 902 5 5 2 0 - f"]
+}
+
+test "brief interrupts are folded too" {
+  expect spans("0 irq x, 2 iret x, 100 irq x, 103 iret x", brief: 10)
+    == ["summary irq:x 0 103 5 5 2 0 - irq:x"]
+}
+
+test "a run never reaches into or out of a call that's kept" {
+  lines = "0 switch a, 0 enter f, 1 exit f, 2 enter slow, 3 enter f, 4 exit f, 20 exit slow, "
+    + "21 enter f, 22 exit f"
+  expect spans(lines, brief: 10) == [
+    "summary task:a 0 1 1 1 1 0 - f",
+    "summary task:a 3 4 1 1 1 0 - f",
+    "call task:a 2 20 18 17 1 - - slow",
+    "summary task:a 21 22 1 1 1 0 - f",
+  ]
+}
+
+test "a call that's cut is kept, and so are its callers" {
+  expect spans("0 switch a, 0 enter f, 1 enter g, 2 exit f", brief: 10)
+    == ["call task:a 1 2 1 1 1 - end g", "call task:a 0 2 2 1 1 - - f"]
+}

@@ -1,5 +1,10 @@
-// The call stack and running time of one task or interrupt.
-import ./rows { Call, Callee, Cut, Row, TrackId }
+// The call stack and running time of one task or interrupt, and the folding of its calls.
+//
+// A call is judged when it exits. A brief one joins its caller's run, and the runs wait here, as
+// the caller may turn out to be brief too. Once something inside a call has a row, that call is
+// kept, so all the waiting runs are written first. That puts the rows in order of their ends.
+import ./policy { Policy }
+import ./rows { Call, Callee, Cut, Row, Summary, TrackId }
 import ./trace { Ticks }
 
 // A call that hasn't ended yet.
@@ -10,12 +15,33 @@ data Frame {
   caller_own: Ticks,      // the track's `own` when it began
 }
 
+// Folded calls that have no row yet.
+data Run {
+  depth: Size,  // how many open calls are around it
+  start: Ticks,
+  end: Ticks,
+  summary: Summary,
+}
+
+fn Run.followed_by(self, next: Run) -> Run {
+  summary = Summary {
+    callee: if @summary.callee == next.summary.callee { @summary.callee } else { none },
+    ticks: @summary.ticks + next.summary.ticks,
+    count: @summary.count + next.summary.count,
+    nested: @summary.nested + next.summary.nested,
+  }
+
+  Run { depth: @depth, start: @start, end: next.end, summary }
+}
+
 pub type Track {
   pub readonly id: TrackId,
   pub readonly ticks: Ticks = 0,  // all its running time so far
   own: Ticks = 0,  // that of the innermost call itself, or if there's none, that outside any call
   since: Ticks,  // when the trace began
   open: List<Frame> = [],
+  kept: Size = 0,        // the calls in `open[..kept]` can't be folded any more
+  runs: List<Run> = [],  // at most one for each depth, with the deepest last
 
   // How many frames each callee has. Without it, every stray exit would search the whole stack.
   open_counts: Map<Callee, Int> = Map(),
@@ -37,11 +63,11 @@ pub fn Track.enter(edit self, callee: Callee, at: Ticks) {
 
 pub fn Track.is_in(self, callee: Callee) -> Bool { (@open_counts.get(callee) else 0) > 0 }
 
-pub fn Track.exit(edit self, callee: Callee, at: Ticks, edit out: List<Row>) {
+pub fn Track.exit(edit self, callee: Callee, at: Ticks, policy: Policy, edit out: List<Row>) {
   if @is_in(callee) {
     // Calls inside it that haven't exited were left by a long jump or an exception.
     while @open[@open.size - 1].callee != callee { @write_call(at, :end, edit out) }
-    @write_call(at, none, edit out)
+    if @can_fold(policy) { @fold_call(at) } else { @write_call(at, none, edit out) }
   } else if @open.is_empty() {
     @exit_earlier_call(callee, at, edit out)
   } else {
@@ -51,6 +77,7 @@ pub fn Track.exit(edit self, callee: Callee, at: Ticks, edit out: List<Row>) {
 
 // Ends a call that was already running when the trace began, and so holds all that came since.
 fn Track.exit_earlier_call(edit self, callee: Callee, at: Ticks, edit out: List<Row>) {
+  @write_runs(edit out)
   call = Call { callee, ticks: @ticks, own: @own, cut: :start }
   out.push(Row { track: @id, start: @since, end: at, detail: :call(call) })
   @own = 0
@@ -65,6 +92,7 @@ pub fn Track.mark_stray_exit(edit self, callee: Callee, at: Ticks, edit out: Lis
 // Ends every open call, because the trace doesn't show the rest of it.
 pub fn Track.cut_off(edit self, at: Ticks, edit out: List<Row>) {
   while not @open.is_empty() { @write_call(at, :end, edit out) }
+  @write_runs(edit out)
 }
 
 pub fn Track.finish(edit self, at: Ticks, edit out: List<Row>) {
@@ -72,10 +100,51 @@ pub fn Track.finish(edit self, at: Ticks, edit out: List<Row>) {
   out.push(Row { track: @id, start: at, end: at, detail: :total(@ticks, @own) })
 }
 
-// Ends the innermost call, and gives it a row of its own.
-fn Track.write_call(edit self, at: Ticks, cut: Cut?, edit out: List<Row>) {
+// Says whether the innermost call would be folded if it exited now.
+fn Track.can_fold(self, policy: Policy) -> Bool {
+  frame = @open[@open.size - 1]
+  @open.size > @kept and policy.is_brief(@ticks - frame.ticks_at_start)
+}
+
+// Ends the innermost call, and adds it, with all the calls that it made, to its caller's run.
+fn Track.fold_call(edit self, at: Ticks) {
+  var ticks = @own, nested = 0
+  if pop_run(edit @runs, @open.size) is some(inner) {
+    ticks += inner.summary.ticks
+    nested = inner.summary.count + inner.summary.nested
+  }
+
   frame = @open.pop() else panic("a call is open")
   @open_counts[frame.callee] -= 1
+  @own = frame.caller_own
+
+  summary = Summary { callee: frame.callee, ticks, count: 1, nested }
+  var run = Run { depth: @open.size, start: frame.start, end: at, summary }
+  if pop_run(edit @runs, @open.size) is some(earlier) { run = earlier.followed_by(run) }
+  @runs.push(run)
+}
+
+fn pop_run(edit runs: List<Run>, depth: Size) -> Run? {
+  if runs.last()?.depth == depth { runs.pop() } else { none }
+}
+
+// Gives each waiting run its row, which means that every open call has to be kept.
+fn Track.write_runs(edit self, edit out: List<Row>) {
+  for run in @runs {
+    out.push(Row { track: @id, start: run.start, end: run.end, detail: :summary(run.summary) })
+  }
+
+  @runs.clear()
+  @kept = @open.size
+}
+
+// Ends the innermost call, and gives it a row of its own.
+fn Track.write_call(edit self, at: Ticks, cut: Cut?, edit out: List<Row>) {
+  @write_runs(edit out)
+  frame = @open.pop() else panic("a call is open")
+  @open_counts[frame.callee] -= 1
+  @kept = @open.size
+
   call = Call { callee: frame.callee, ticks: @ticks - frame.ticks_at_start, own: @own, cut }
   out.push(Row { track: @id, start: frame.start, end: at, detail: :call(call) })
   @own = frame.caller_own

@@ -1,5 +1,5 @@
 // Writes rows as tab-separated values. A column that doesn't apply has a dash.
-import ./rows { Row, TrackId }
+import ./rows { Callee, Row, TrackId }
 import ./trace { Names }
 
 pub const header = "kind\ttrack\tstart\tend\tticks\town\tcount\tnested\tcut\tname\n"
@@ -10,15 +10,24 @@ pub fn add_row(edit text: Text, row: Row, names: Names) {
     :call(call) => {
       cut = call.cut?.name else "-"
       text.add("call\t{track}\t{row.start}\t{row.end}\t{call.ticks}\t{call.own}\t1\t-\t{cut}")
-      match call.callee {
-        :function(name) => text.add("\t{names.text(name)}\n")
-        :handler => text.add("\t{track}\n")
-      }
+      text.add("\t{callee_name(call.callee, track, names)}\n")
+    }
+    :summary(summary) => {
+      name = if summary.callee is some(callee) { callee_name(callee, track, names) } else { "-" }
+      text.add("summary\t{track}\t{row.start}\t{row.end}\t{summary.ticks}\t{summary.ticks}")
+      text.add("\t{summary.count}\t{summary.nested}\t-\t{name}\n")
     }
     :turn(task, ticks) => {
       text.add("turn\t{track}\t{row.start}\t{row.end}\t{ticks}\t-\t-\t-\t-\t{label(task, names)}\n")
     }
     :total(ticks, own) => text.add("total\t{track}\t-\t-\t{ticks}\t{own}\t-\t-\t-\t-\n")
+  }
+}
+
+fn callee_name(callee: Callee, track: Str, names: Names) -> Str {
+  match callee {
+    :function(name) => names.text(name)
+    :handler => track
   }
 }
 
