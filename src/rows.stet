@@ -32,6 +32,7 @@ pub data Summary {
 pub type Detail =
   | call(Call)
   | summary(Summary)
+  | miss
   | turn(task: TrackId, ticks: Ticks)  // from one task switch to the next
   | total(ticks: Ticks, own: Ticks)    // `own` is the time that was spent outside any call
 

@@ -29,7 +29,8 @@ pub fn Scheduler.apply(edit self, event: Event, policy: Policy, edit out: List<R
     :switch(task) => @switch_to(:task(task), edit out)
     :irq(name) => @begin_interrupt(:interrupt(name), edit out)
     :iret(name) => @end_interrupt(:interrupt(name), policy, edit out)
-    :miss(_) | :lost(_) => {}
+    :miss(task) => @track(:task(task)).miss(event.at, edit out)
+    :lost(_) => {}
   }
 }
 

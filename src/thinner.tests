@@ -136,3 +136,23 @@ test "a call that's cut is kept, and so are its callers" {
   expect spans("0 switch a, 0 enter f, 1 enter g, 2 exit f", brief: 10)
     == ["call task:a 1 2 1 1 1 - end g", "call task:a 0 2 2 1 1 - - f"]
 }
+
+test "calls that are open when their task misses a deadline are kept, even if it isn't running" {
+  lines = "0 switch a, 1 enter f, 1 enter g, 2 switch b, 500 miss a, 900 switch a, 900 exit g, "
+    + "901 exit f, 902 enter f, 903 exit f"
+  expect spans(lines, brief: 10) == [
+    "miss task:a 500 500 - - - - - -",
+    "call task:a 1 900 1 1 1 - - g",
+    "call task:a 1 901 2 1 1 - - f",
+    "summary task:a 902 903 1 1 1 0 - f",
+  ]
+}
+
+test "a call of no length is kept if the deadline is missed inside it" {
+  expect spans("5 switch a, 5 enter f, 5 miss a, 5 exit f", brief: 10)
+    == ["miss task:a 5 5 - - - - - -", "call task:a 5 5 0 0 1 - - f"]
+}
+
+test "a task that never ran can miss a deadline" {
+  expect thin("5 miss a") == ["miss task:a 5 5 - - - - - -", "total task:a - - 0 0 - - - -"]
+}

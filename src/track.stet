@@ -89,6 +89,12 @@ pub fn Track.mark_stray_exit(edit self, callee: Callee, at: Ticks, edit out: Lis
   @write_call(at, :start, edit out)
 }
 
+// Marks a missed deadline, and keeps every call that's open.
+pub fn Track.miss(edit self, at: Ticks, edit out: List<Row>) {
+  @write_runs(edit out)
+  out.push(Row { track: @id, start: at, end: at, detail: :miss })
+}
+
 // Ends every open call, because the trace doesn't show the rest of it.
 pub fn Track.cut_off(edit self, at: Ticks, edit out: List<Row>) {
   while not @open.is_empty() { @write_call(at, :end, edit out) }

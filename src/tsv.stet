@@ -17,6 +17,7 @@ pub fn add_row(edit text: Text, row: Row, names: Names) {
       text.add("summary\t{track}\t{row.start}\t{row.end}\t{summary.ticks}\t{summary.ticks}")
       text.add("\t{summary.count}\t{summary.nested}\t-\t{name}\n")
     }
+    :miss => text.add("miss\t{track}\t{row.start}\t{row.end}\t-\t-\t-\t-\t-\t-\n")
     :turn(task, ticks) => {
       text.add("turn\t{track}\t{row.start}\t{row.end}\t{ticks}\t-\t-\t-\t-\t{label(task, names)}\n")
     }
