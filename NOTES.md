@@ -31,3 +31,4 @@ SPEC.md is a short brief, so these were decided here. The owner may want them ot
   first, it's cut off there. An `iret` with no `irq` is cut at the start, and has no length.
 - A call that's cut is never folded, since its length isn't known. Nor is any caller of a kept call.
 - A brief call with no brief neighbor is a summary of one.
+- A window includes both its ends, and no summary reaches across one.

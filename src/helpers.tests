@@ -1,12 +1,12 @@
-import ./policy { Policy }
+import ./policy { Limits }
 import ./rows { Row }
 import ./thinner { Thinner }
 import ./trace
 import ./tsv
 
 // Thins a trace whose lines are separated by commas. Returns its rows, with spaces for tabs.
-pub fn thin(lines: Str, brief: Int = 0) -> List<Text> {
-  var parser = trace.Parser(), thinner = Thinner(Policy { brief }), out = List<Row>()
+pub fn thin(lines: Str, brief: Int = 0, before: Int = 0, after: Int = 0) -> List<Text> {
+  var parser = trace.Parser(), thinner = Thinner(Limits { brief, before, after }), out = List<Row>()
   for line in lines.split(',') {
     if parser.parse(line) is some(event) { thinner.add(event, edit out) }
   }
@@ -18,6 +18,7 @@ pub fn thin(lines: Str, brief: Int = 0) -> List<Text> {
 }
 
 // The same, without the turns and totals.
-pub fn spans(lines: Str, brief: Int = 0) -> List<Text> {
-  thin(lines, brief).filter(row => not row.starts_with("turn") and not row.starts_with("total"))
+pub fn spans(lines: Str, brief: Int = 0, before: Int = 0, after: Int = 0) -> List<Text> {
+  thin(lines, brief, before, after)
+    .filter(row => not row.starts_with("turn") and not row.starts_with("total"))
 }

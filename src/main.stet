@@ -2,7 +2,7 @@
 import cli
 import io
 import system
-import ./policy { Policy }
+import ./policy { Limits }
 import ./rows { Row }
 import ./thinner { Thinner }
 import ./trace { Ticks }
@@ -10,11 +10,15 @@ import ./tsv
 
 // Shrinks a scheduler trace by folding runs of brief calls into summaries.
 data Options {
-  file: cli.FileOrDash?,  // the trace, or else standard input
-  brief: Ticks = 100,     // fold calls that run for fewer ticks than this
+  file: cli.FileOrDash?,   // the trace, or else standard input
+  brief: Ticks = 100,      // fold calls that run for fewer ticks than this
+  before: Ticks = 10_000,  // fold nothing for this long before a missed deadline
+  after: Ticks = 1_000,    // fold nothing for this long after one
 }
 
-Options is cli.Cli { file as "FILE", brief as "--brief TICKS" }
+Options is cli.Cli {
+  file as "FILE", brief as "--brief TICKS", before as "--before TICKS", after as "--after TICKS"
+}
 
 type Failure =
   | bad_line(number: Int, problem: trace.Problem)
@@ -22,7 +26,8 @@ type Failure =
   | write_failed(io.Error)
 
 fn thin(options: Options, print: fn([u8]) fails Failure) {
-  var thinner = Thinner(Policy { brief: options.brief })
+  var thinner =
+    Thinner(Limits { brief: options.brief, before: options.before, after: options.after })
   var parser = trace.Parser(), ready = List<Row>(), number = 0
   input = io.reader_or_stdin(options.file?.path()) catch e { fail Failure.read_failed(e) }
   print(tsv.header)

@@ -50,3 +50,13 @@ test "--brief sets which calls are folded" with scenarios {
     expect run_command("in --brief 4").stdout.contains("call\t")
   })
 }
+
+test "--before and --after set the window around a missed deadline" with scenarios {
+  input = "0 switch a\n0 enter f\n1 exit f\n4 miss a\n9 enter g\n9 exit g\n"
+  with_tool(() => {
+    early = run_command("--before 3 --after 4", input: input).stdout
+    expect early.contains("call\ttask:a\t0\t") and early.contains("summary\ttask:a\t9\t")
+    late = run_command("--before 2 --after 5", input: input).stdout
+    expect late.contains("summary\ttask:a\t0\t") and late.contains("call\ttask:a\t9\t")
+  })
+}

@@ -1,8 +1,22 @@
 // Decides which calls may be folded.
 import ./trace { Ticks }
 
-pub data Policy {
-  brief: Ticks,  // a call is brief if it runs for fewer ticks than this
+// Each missed deadline has a window around it, in which nothing is folded.
+pub data Limits {
+  brief: Ticks,   // a call is brief if it runs for fewer ticks than this
+  before: Ticks,  // how long before a miss its window opens
+  after: Ticks,   // and how long after it the window closes
 }
 
-pub fn Policy.is_brief(self, ticks: Ticks) -> Bool { ticks < @brief }
+// What's known when an event is judged.
+pub data Policy {
+  limits: Limits,
+  last_miss: Ticks? = none,  // the latest whose window has opened, so it may be still to come
+}
+
+pub fn Policy.is_brief(self, ticks: Ticks) -> Bool { ticks < @limits.brief }
+
+// Says whether any window touches the time from `start` to the event that's being judged.
+pub fn Policy.has_window_since(self, start: Ticks) -> Bool {
+  @last_miss is some(miss) and start - miss <= @limits.after
+}

@@ -24,10 +24,10 @@ pub fn Scheduler.apply(edit self, event: Event, policy: Policy, edit out: List<R
 
   @run_until(event.at)
   match event.action {
-    :enter(name) => @track(@running()).enter(:function(name), event.at)
+    :enter(name) => @track(@running()).enter(:function(name), event.at, policy, edit out)
     :exit(name) => @track(@running()).exit(:function(name), event.at, policy, edit out)
     :switch(task) => @switch_to(:task(task), edit out)
-    :irq(name) => @begin_interrupt(:interrupt(name), edit out)
+    :irq(name) => @begin_interrupt(:interrupt(name), policy, edit out)
     :iret(name) => @end_interrupt(:interrupt(name), policy, edit out)
     :miss(task) => @track(:task(task)).miss(event.at, edit out)
     :lost(_) => {}
@@ -76,13 +76,13 @@ fn Scheduler.switch_to(edit self, task: TrackId, edit out: List<Row>) {
   @turn = Turn { task, start: now }
 }
 
-fn Scheduler.begin_interrupt(edit self, id: TrackId, edit out: List<Row>) {
+fn Scheduler.begin_interrupt(edit self, id: TrackId, policy: Policy, edit out: List<Row>) {
   now = @now
 
   // An interrupt can't interrupt itself, so its last return must be missing from the trace.
   while @track(id).is_in(:handler) { @abandon_interrupt(edit out) }
 
-  @track(id).enter(:handler, now)
+  @track(id).enter(:handler, now, policy, edit out)
   @interrupts.push(id)
 }
 

@@ -156,3 +156,35 @@ test "a call of no length is kept if the deadline is missed inside it" {
 test "a task that never ran can miss a deadline" {
   expect thin("5 miss a") == ["miss task:a 5 5 - - - - - -", "total task:a - - 0 0 - - - -"]
 }
+
+test "every call that touches a missed deadline's window is kept, in any task" {
+  lines = "0 switch b, 88 enter f, 89 exit f, 89 enter g, 90 exit g, 95 irq x, 96 iret x, "
+    + "100 miss a, 105 enter h, 106 exit h, 106 enter f, 107 exit f"
+  expect spans(lines, brief: 10, before: 10, after: 5) == [
+    "summary task:b 88 89 1 1 1 0 - f",
+    "call task:b 89 90 1 1 1 - - g",
+    "call irq:x 95 96 1 1 1 - - irq:x",
+    "miss task:a 100 100 - - - - - -",
+    "call task:b 105 106 1 1 1 - - h",
+    "summary task:b 106 107 1 1 1 0 - f",
+  ]
+}
+
+test "a summary doesn't reach across a window" {
+  lines = "0 switch b, 1 enter f, 2 exit f, 100 miss a, 200 enter f, 201 exit f"
+  expect spans(lines, brief: 10, before: 10, after: 10) == [
+    "miss task:a 100 100 - - - - - -",
+    "summary task:b 1 2 1 1 1 0 - f",
+    "summary task:b 200 201 1 1 1 0 - f",
+  ]
+}
+
+test "the largest ticks and windows don't overflow" {
+  most = Int.max_value()
+  lines = "0 switch a, 0 enter f, 0 exit f, {most} miss a, {most} enter f, {most} exit f"
+  expect spans(lines, brief: most, before: most, after: most) == [
+    "call task:a 0 0 0 0 1 - - f",
+    "miss task:a {most} {most} - - - - - -",
+    "call task:a {most} {most} 0 0 1 - - f",
+  ]
+}

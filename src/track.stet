@@ -55,7 +55,13 @@ pub fn Track.charge(edit self, ticks: Ticks) {
   @own += ticks
 }
 
-pub fn Track.enter(edit self, callee: Callee, at: Ticks) {
+pub fn Track.enter(edit self, callee: Callee, at: Ticks, policy: Policy, edit out: List<Row>) {
+  // A run ends at a window, even one in which this track made no calls.
+  if @runs.last() is some(run) and policy.has_window_since(run.start) { @write_runs(edit out) }
+  @push_frame(callee, at)
+}
+
+fn Track.push_frame(edit self, callee: Callee, at: Ticks) {
   @open.push(Frame { callee, start: at, ticks_at_start: @ticks, caller_own: @own })
   @open_counts.increment(callee)
   @own = 0
@@ -85,7 +91,7 @@ fn Track.exit_earlier_call(edit self, callee: Callee, at: Ticks, edit out: List<
 
 // Shows an exit whose entry went missing as a call of no length.
 pub fn Track.mark_stray_exit(edit self, callee: Callee, at: Ticks, edit out: List<Row>) {
-  @enter(callee, at)
+  @push_frame(callee, at)
   @write_call(at, :start, edit out)
 }
 
@@ -109,7 +115,9 @@ pub fn Track.finish(edit self, at: Ticks, edit out: List<Row>) {
 // Says whether the innermost call would be folded if it exited now.
 fn Track.can_fold(self, policy: Policy) -> Bool {
   frame = @open[@open.size - 1]
-  @open.size > @kept and policy.is_brief(@ticks - frame.ticks_at_start)
+  @open.size > @kept
+    and policy.is_brief(@ticks - frame.ticks_at_start)
+    and not policy.has_window_since(frame.start)
 }
 
 // Ends the innermost call, and adds it, with all the calls that it made, to its caller's run.
