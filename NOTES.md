@@ -25,7 +25,7 @@ SPEC.md is a short brief, so these were decided here. The owner may want them ot
 ## Other rules
 - An exit that skips over open calls, as a long jump does, ends them too, and they're cut at the end.
 - An exit with no entry is cut at the start. If its task has no open call, it's drawn from the start
-  of the trace. Otherwise it has no length.
+  of the trace or the end of the last gap. Otherwise it has no length.
 - Calls of the unknown task are cut off at the next switch.
 - An interrupt never nests in itself. If it comes again before its `iret`, or an outer one returns
   first, it's cut off there. An `iret` with no `irq` is cut at the start, and has no length.

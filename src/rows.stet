@@ -3,8 +3,8 @@ import ./trace { Name, Ticks }
 
 // Every row is on one track, as a viewer would draw it.
 pub type TrackId =
-  | cpu      // task switches
-  | unknown  // whichever task runs before the trace has named one
+  | cpu      // task switches and gaps
+  | unknown  // whichever task runs until a switch names one, at the start or after a gap
   | task(Name)
   | interrupt(Name)
 
@@ -33,6 +33,7 @@ pub type Detail =
   | call(Call)
   | summary(Summary)
   | miss
+  | gap(lost: Int?)                    // how many events were lost, if the trace says
   | turn(task: TrackId, ticks: Ticks)  // from one task switch to the next
   | total(ticks: Ticks, own: Ticks)    // `own` is the time that was spent outside any call
 

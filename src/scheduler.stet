@@ -9,7 +9,7 @@ data Turn { task: TrackId, start: Ticks, ticks: Ticks = 0 }
 
 pub type Scheduler {
   now: Ticks,
-  since: Ticks,  // when the trace began
+  since: Ticks,  // the start of the trace, or the end of the last gap
   turn: Turn,
   interrupts: List<TrackId> = [],  // those being handled, with the innermost last
   tracks: Map<TrackId, Track> = Map(),
@@ -22,7 +22,7 @@ pub fn Scheduler.new(start: Ticks) -> Scheduler {
 pub fn Scheduler.apply(edit self, event: Event, policy: Policy, edit out: List<Row>) {
   require event.at >= @now
 
-  @run_until(event.at)
+  if event.action is not :lost(_) { @run_until(event.at) }
   match event.action {
     :enter(name) => @track(@running()).enter(:function(name), event.at, policy, edit out)
     :exit(name) => @track(@running()).exit(:function(name), event.at, policy, edit out)
@@ -30,7 +30,7 @@ pub fn Scheduler.apply(edit self, event: Event, policy: Policy, edit out: List<R
     :irq(name) => @begin_interrupt(:interrupt(name), policy, edit out)
     :iret(name) => @end_interrupt(:interrupt(name), policy, edit out)
     :miss(task) => @track(:task(task)).miss(event.at, edit out)
-    :lost(_) => {}
+    :lost(count) => @skip_gap(event.at, count, edit out)
   }
 }
 
@@ -103,4 +103,16 @@ fn Scheduler.abandon_interrupt(edit self, edit out: List<Row>) {
   now = @now
   id = @interrupts.pop() else panic("a track is in its handler only while it's in `interrupts`")
   @track(id).cut_off(now, edit out)
+}
+
+// Nothing is known of the time since the last event, or of who is running after it.
+fn Scheduler.skip_gap(edit self, end: Ticks, lost: Int?, edit out: List<Row>) {
+  @switch_to(:unknown, edit out)
+  for _, edit track in @tracks { track.skip_gap(@now, end, edit out) }
+  out.push(Row { track: :cpu, start: @now, end, detail: :gap(lost) })
+
+  @now = end
+  @since = end
+  @turn.start = end
+  @interrupts.clear()
 }

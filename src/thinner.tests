@@ -188,3 +188,42 @@ test "the largest ticks and windows don't overflow" {
     "call task:a {most} {most} 0 0 1 - - f",
   ]
 }
+
+test "a gap cuts off every call, and its ticks are nobody's" {
+  lines = "0 switch a, 1 enter f, 3 irq x, 7 enter g, 100 lost 12, 108 switch a, 124 exit f"
+  expect thin(lines, brief: 1000) == [
+    "turn cpu 0 7 3 - - - - task:a",
+    "call task:a 1 7 2 2 1 - end f",
+    "call irq:x 7 7 0 0 1 - end g",
+    "call irq:x 3 7 4 4 1 - end irq:x",
+    "gap cpu 7 100 93 - 12 - - -",
+    "turn cpu 100 108 8 - - - - unknown",
+    "call task:a 100 124 16 16 1 - start f",
+    "turn cpu 108 124 16 - - - - task:a",
+    "total task:a - - 19 1 - - - -",
+    "total irq:x - - 4 0 - - - -",
+    "total unknown - - 8 8 - - - -",
+  ]
+}
+
+test "a summary doesn't reach across a gap" {
+  lines = "0 switch a, 1 enter f, 2 exit f, 5 lost, 5 switch a, 6 enter f, 7 exit f"
+  expect spans(lines, brief: 10) == [
+    "summary task:a 1 2 1 1 1 0 - f",
+    "gap cpu 2 5 3 - - - - -",
+    "summary task:a 6 7 1 1 1 0 - f",
+  ]
+}
+
+test "a trace can begin and end with lost events" {
+  expect thin("5 lost 1, 9 lost 2") == ["gap cpu 5 5 0 - 1 - - -", "gap cpu 5 9 4 - 2 - - -"]
+}
+
+test "a call whose entry was lost still covers its task's missed deadline" {
+  expect spans("0 switch a, 10 lost, 10 switch b, 20 miss a, 30 switch a, 31 exit f", brief: 10)
+    == [
+      "gap cpu 0 10 10 - - - - -",
+      "miss task:a 20 20 - - - - - -",
+      "call task:a 10 31 1 1 1 - start f",
+    ]
+}

@@ -15,6 +15,9 @@ data Frame {
   caller_own: Ticks,      // the track's `own` when it began
 }
 
+// The start of the trace or the end of the last gap, and the track's counts at that time.
+data Origin { at: Ticks, ticks: Ticks = 0, own: Ticks = 0 }
+
 // Folded calls that have no row yet.
 data Run {
   depth: Size,  // how many open calls are around it
@@ -38,7 +41,7 @@ pub type Track {
   pub readonly id: TrackId,
   pub readonly ticks: Ticks = 0,  // all its running time so far
   own: Ticks = 0,  // that of the innermost call itself, or if there's none, that outside any call
-  since: Ticks,  // when the trace began
+  origin: Origin,
   open: List<Frame> = [],
   kept: Size = 0,        // the calls in `open[..kept]` can't be folded any more
   runs: List<Run> = [],  // at most one for each depth, with the deepest last
@@ -47,7 +50,7 @@ pub type Track {
   open_counts: Map<Callee, Int> = Map(),
 }
 
-pub fn Track.new(id: TrackId, since: Ticks) -> Track { Track { id, since } }
+pub fn Track.new(id: TrackId, since: Ticks) -> Track { Track { id, origin: Origin { at: since } } }
 
 // Counts time for which this track had the processor.
 pub fn Track.charge(edit self, ticks: Ticks) {
@@ -81,12 +84,12 @@ pub fn Track.exit(edit self, callee: Callee, at: Ticks, policy: Policy, edit out
   }
 }
 
-// Ends a call that was already running when the trace began, and so holds all that came since.
+// Ends a call that was already running at the origin, and so holds all that came since.
 fn Track.exit_earlier_call(edit self, callee: Callee, at: Ticks, edit out: List<Row>) {
   @write_runs(edit out)
-  call = Call { callee, ticks: @ticks, own: @own, cut: :start }
-  out.push(Row { track: @id, start: @since, end: at, detail: :call(call) })
-  @own = 0
+  call = Call { callee, ticks: @ticks - @origin.ticks, own: @own - @origin.own, cut: :start }
+  out.push(Row { track: @id, start: @origin.at, end: at, detail: :call(call) })
+  @own = @origin.own
 }
 
 // Shows an exit whose entry went missing as a call of no length.
@@ -105,6 +108,12 @@ pub fn Track.miss(edit self, at: Ticks, edit out: List<Row>) {
 pub fn Track.cut_off(edit self, at: Ticks, edit out: List<Row>) {
   while not @open.is_empty() { @write_call(at, :end, edit out) }
   @write_runs(edit out)
+}
+
+// Ends everything at the start of a gap, and begins again at its end.
+pub fn Track.skip_gap(edit self, start: Ticks, end: Ticks, edit out: List<Row>) {
+  @cut_off(start, edit out)
+  @origin = Origin { at: end, ticks: @ticks, own: @own }
 }
 
 pub fn Track.finish(edit self, at: Ticks, edit out: List<Row>) {

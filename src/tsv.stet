@@ -18,6 +18,10 @@ pub fn add_row(edit text: Text, row: Row, names: Names) {
       text.add("\t{summary.count}\t{summary.nested}\t-\t{name}\n")
     }
     :miss => text.add("miss\t{track}\t{row.start}\t{row.end}\t-\t-\t-\t-\t-\t-\n")
+    :gap(lost) => {
+      count = if lost is some(known) { "{known}" } else { "-" }
+      text.add("gap\t{track}\t{row.start}\t{row.end}\t{row.end - row.start}\t-\t{count}\t-\t-\t-\n")
+    }
     :turn(task, ticks) => {
       text.add("turn\t{track}\t{row.start}\t{row.end}\t{ticks}\t-\t-\t-\t-\t{label(task, names)}\n")
     }
