@@ -1,0 +1,225 @@
+// A slow and plain thinner, which shares no code with the real one. It holds the whole trace, finds
+// every call, and only then decides what to fold.
+
+// One line of a trace.
+pub data Line { at: Int, word: Text, name: Text }
+
+// `from` and `to` are the positions of the lines at which it begins and ends.
+data Span { track: Text, name: Text, from: Int, to: Int = 0, cut: Text = "-" }
+
+data Replay {
+  task: Text = "unknown",
+  interrupts: List<Text> = [],
+  origin: Int = 0,
+  tracks: List<Text> = [],
+  open: List<Span> = [],
+  calls: List<Span> = [],    // in the order in which they ended
+  runners: List<Text> = [],  // who ran up to each line, or nobody in a gap
+}
+
+fn Replay.running(self) -> Text { @interrupts.last() else @task }
+
+// Ends a track's open calls from position `first` on, innermost first.
+fn Replay.cut(edit self, track: Str, first: Int, to: Int) {
+  for i in reverse first..@open.size {
+    if @open[i].track == track { @calls.push(Span { ..@open.remove(i), to, cut: "end" }) }
+  }
+}
+
+fn Replay.cut_all(edit self, to: Int) {
+  while @open.pop() is some(call) { @calls.push(Span { ..call, to, cut: "end" }) }
+  @interrupts.clear()
+  @task = "unknown"
+}
+
+fn Replay.exit(edit self, track: Str, name: Str, to: Int) {
+  if @open.find_last_where(call => call.track == track and call.name == name) is some(i) {
+    @cut(track, i + 1, to)
+    @calls.push(Span { ..@open.remove(i), to })
+  } else {
+    is_earlier = not track.starts_with("irq:") and not @open.any(call => call.track == track)
+    @calls.push(Span { track, name, from: if is_earlier { @origin } else { to }, to, cut: "start" })
+  }
+}
+
+fn Replay.cut_interrupts(edit self, first: Int, to: Int) {
+  for track in @interrupts.split_off(first) { @cut(track, 0, to) }
+}
+
+fn replay(lines: [Line]) -> Replay {
+  var state = Replay {}
+  for i, line in lines {
+    running = state.running()
+    irq = "irq:{line.name}"
+    state.runners.push(if line.word == "lost" { "nobody" } else { running })
+    if line.word != "lost" and duration(lines, i) > 0 { state.tracks.push_unique(running) }
+
+    match line.word {
+      "enter" => state.open.push(Span { track: running, name: line.name, from: i })
+      "exit" => state.exit(running, line.name, i)
+      "switch" => {
+        state.cut("unknown", 0, i)
+        state.task = "task:{line.name}"
+        state.tracks.push_unique("task:{line.name}")
+      }
+      "irq" => {
+        if state.interrupts.find(irq) is some(level) { state.cut_interrupts(level, i) }
+        state.interrupts.push(irq)
+        state.open.push(Span { track: irq, name: irq, from: i })
+      }
+      "iret" => {
+        if state.interrupts.find(irq) is some(level) {
+          state.cut_interrupts(level + 1, i)
+          state.interrupts.pop()
+        }
+
+        state.exit(irq, irq, i)
+      }
+      "miss" => state.tracks.push_unique("task:{line.name}")
+      else => {
+        state.cut_all(i - 1)
+        state.origin = i
+      }
+    }
+  }
+
+  state.cut_all(lines.size - 1)
+  for call in state.calls { state.tracks.push_unique(call.track) }
+  state
+}
+
+// The time from the line before to this one.
+fn duration(lines: [Line], i: Int) -> Int {
+  if i == 0 { 0 } else { lines[i].at - lines[i - 1].at }
+}
+
+pub type Model { lines: List<Line>, state: Replay, brief: Int, before: Int, after: Int }
+
+pub fn Model.new(lines: [Line], brief: Int, before: Int, after: Int) -> Model {
+  Model { lines, state: replay(lines), brief, before, after }
+}
+
+fn Model.ticks(self, span: Span) -> Int {
+  var ticks = 0
+  for i in span.from + 1..=span.to {
+    if @state.runners[i] == span.track { ticks += duration(@lines, i) }
+  }
+
+  ticks
+}
+
+fn Model.touches_window(self, from: Int, to: Int) -> Bool {
+  @lines.any(miss => {
+    miss.word == "miss"
+      and @lines[from].at <= miss.at + @after
+      and @lines[to].at >= miss.at - @before
+  })
+}
+
+fn Model.place(self, span: Span) -> Text {
+  "{span.track} {@lines[span.from].at} {@lines[span.to].at} {@ticks(span)}"
+}
+
+// What's worked out about a call from the calls inside it.
+data Node { caller: Int? = none, nested: Int = 0, callee_ticks: Int = 0, is_kept: Bool = false }
+
+fn Model.tree(self) -> List<Node> {
+  calls = @state.calls
+  var nodes = List.filled(calls.size, Node {})
+  for i, call in calls {
+    if call.cut != "-" or @ticks(call) >= @brief or @touches_window(call.from, call.to) {
+      nodes[i].is_kept = true
+    }
+
+    later =
+      calls[i + 1..].find_where(outer => outer.track == call.track and outer.from <= call.from)
+    caller = i + 1 + (later else continue)
+    nodes[i].caller = caller
+    nodes[caller].nested += 1 + nodes[i].nested
+    nodes[caller].callee_ticks += @ticks(call)
+    if nodes[i].is_kept { nodes[caller].is_kept = true }
+  }
+
+  nodes
+}
+
+fn Model.can_join(self, earlier: Span, later: Span) -> Bool {
+  is_broken = @lines[earlier.to..later.from].any(line => {
+    line.word == "lost" or (line.word == "switch" and later.track == "unknown")
+  })
+
+  not is_broken and not @touches_window(earlier.from, later.to)
+}
+
+fn Model.track_rows(self, track: Str, nodes: [Node]) -> List<Text> {
+  calls = @state.calls
+  var rows = List<Text>(), runs = List<List<Int>>(), is_in_run = false, in_calls = 0
+  for i, call in calls {
+    if call.track != track { continue }
+    node = nodes[i]
+    if node.caller is none { in_calls += @ticks(call) }
+
+    if node.is_kept {
+      own = @ticks(call) - node.callee_ticks
+      rows.push("call {@place(call)} {own} 1 - {call.cut} {call.name}")
+      is_in_run = false
+    } else if node.caller.map(caller => nodes[caller].is_kept) else true {
+      first = runs.last()?.first() else 0
+      if not (is_in_run and nodes[first].caller == node.caller and @can_join(calls[first], call)) {
+        runs.push([])
+      }
+
+      runs[runs.size - 1].push(i)
+      is_in_run = true
+    }
+  }
+
+  for run in runs {
+    (first, last) = (calls[run[0]], calls[run[run.size - 1]])
+    ticks = run.sum(i => @ticks(calls[i]))
+    name = if run.all(i => calls[i].name == first.name) { first.name[..] } else { "-" }
+    rows.push(
+      "summary {track} {@lines[first.from].at} {@lines[last.to].at} {ticks} {ticks} {run.size} "
+        + "{run.sum(i => nodes[i].nested)} - {name}"
+    )
+  }
+
+  total = @ticks(Span { track, name: "", from: 0, to: @lines.size - 1 })
+  rows + ["total {track} - - {total} {total - in_calls} - - - -"]
+}
+
+// The turn that begins at this line, unless it's the unknown task's and has no length.
+fn Model.turn_row(self, task: Str, from: Int) -> Text? {
+  var to = from
+  while to + 1 < @lines.size and @lines[to + 1].word != "lost" {
+    to += 1
+    if @lines[to].word == "switch" { break }
+  }
+
+  (start, end) = (@lines[from].at, @lines[to].at)
+  if task == "unknown" and start == end { return none }
+  "turn cpu {start} {end} {@ticks(Span { track: task, name: "", from, to })} - - - - {task}"
+}
+
+// All the rows, sorted as text, with spaces for tabs.
+pub fn Model.rows(self) -> List<Text> {
+  nodes = @tree()
+  var rows = @state.tracks.flat_map(track => @track_rows(track, nodes))
+  for i, line in @lines {
+    if line.word == "miss" {
+      rows.push("miss task:{line.name} {line.at} {line.at} - - - - - -")
+    }
+
+    if line.word == "lost" {
+      length = duration(@lines, i)
+      rows.push("gap cpu {line.at - length} {line.at} {length} - {line.name} - - -")
+    }
+
+    if line.word == "switch" or line.word == "lost" or i == 0 {
+      task = if line.word == "switch" { "task:{line.name}" } else { "unknown" }
+      if @turn_row(task, i) is some(row) { rows.push(row) }
+    }
+  }
+
+  rows.sorted()
+}
