@@ -1,8 +1,8 @@
+import ./output { Format }
 import ./policy { Limits }
 import ./rows { Row }
 import ./thinner { Thinner }
 import ./trace
-import ./tsv
 
 // Thins a trace whose lines are separated by commas. Returns its rows, with spaces for tabs.
 pub fn thin(lines: Str, brief: Int = 0, before: Int = 0, after: Int = 0) -> List<Text> {
@@ -12,9 +12,7 @@ pub fn thin(lines: Str, brief: Int = 0, before: Int = 0, after: Int = 0) -> List
   }
 
   thinner.finish(edit out)
-  var text = ""
-  for row in out { tsv.add_row(edit text, row, parser.names) }
-  text.lines().map(line => line.replace("\t", " "))
+  Format.tsv.text(out, parser.names).lines().map(line => line.replace("\t", " "))
 }
 
 // The same, without the turns and totals.

@@ -2,11 +2,11 @@
 import cli
 import io
 import system
+import ./output { Format }
 import ./policy { Limits }
 import ./rows { Row }
 import ./thinner { Thinner }
 import ./trace { Ticks }
-import ./tsv
 
 // Shrinks a scheduler trace by folding runs of brief calls into summaries.
 data Options {
@@ -14,10 +14,15 @@ data Options {
   brief: Ticks = 100,      // fold calls that run for fewer ticks than this
   before: Ticks = 10_000,  // fold nothing for this long before a missed deadline
   after: Ticks = 1_000,    // fold nothing for this long after one
+  format: Format = :tsv,   // a table, or JSON for a trace viewer
 }
 
 Options is cli.Cli {
-  file as "FILE", brief as "--brief TICKS", before as "--before TICKS", after as "--after TICKS"
+  file as "FILE",
+  brief as "--brief TICKS",
+  before as "--before TICKS",
+  after as "--after TICKS",
+  format as "--format"
 }
 
 type Failure =
@@ -30,29 +35,21 @@ fn thin(options: Options, print: fn([u8]) fails Failure) {
     Thinner(Limits { brief: options.brief, before: options.before, after: options.after })
   var parser = trace.Parser(), ready = List<Row>(), number = 0
   input = io.reader_or_stdin(options.file?.path()) catch e { fail Failure.read_failed(e) }
-  print(tsv.header)
+  print(options.format.header)
 
   input.each_line(line => {
     number += 1
     parsed = parser.parse(line) catch problem { fail Failure.bad_line(number, problem) }
     if parsed is some(event) { thinner.add(event, edit ready) }
-    print_rows(edit ready, parser.names, print)
+    if not ready.is_empty() { print(options.format.text(ready, parser.names)) }
+    ready.clear()
   }) catch io.Error(e) {
     fail Failure.read_failed(e)
   }
 
   thinner.finish(edit ready)
-  print_rows(edit ready, parser.names, print)
-}
-
-// Prints the rows, and empties the list.
-fn print_rows(edit ready: List<Row>, names: trace.Names, print: fn([u8]) fails Failure) {
-  if ready.is_empty() { return }
-
-  var text = ""
-  for row in ready { tsv.add_row(edit text, row, names) }
-  ready.clear()
-  print(text)
+  print(options.format.text(ready, parser.names))
+  print(options.format.footer)
 }
 
 fn run(options: Options) {

@@ -1,4 +1,5 @@
 // These tests run the real main on a simulated machine.
+import json
 import server/scenarios { CommandResult, run_command, start_command }
 
 fn with_tool(scene: fn()) {
@@ -58,5 +59,34 @@ test "--before and --after set the window around a missed deadline" with scenari
     expect early.contains("call\ttask:a\t0\t") and early.contains("summary\ttask:a\t9\t")
     late = run_command("--before 2 --after 5", input: input).stdout
     expect late.contains("summary\ttask:a\t0\t") and late.contains("call\ttask:a\t9\t")
+  })
+}
+
+test "--format json writes every kind of row for a viewer" with scenarios {
+  input = "0 switch x\n1 irq x\n2 iret x\n5 enter \"f\\\n6 miss x\n9 lost 2\n"
+  expected = [
+    `{"traceEvents":[`,
+    `{"ph":"M","pid":1,"tid":1,"name":"thread_name","args":{"name":"cpu"}},`,
+    `{"ph":"i","pid":1,"tid":3,"name":"MISSED DEADLINE","cat":"miss","ts":6,"s":"t","args":{}},`,
+    `{"ph":"X","pid":1,"tid":1,"name":"task:x","cat":"turn","ts":0,"dur":6,"args":{"ticks":5}},`,
+    `{"ph":"X","pid":1,"tid":3,"name":"\"f\\ (end not seen)","cat":"call","ts":5,"dur":1,`
+      + `"args":{"ticks":1,"own":1}},`,
+    `{"ph":"X","pid":1,"tid":4,"name":"1 brief call of irq:x","cat":"summary","ts":1,"dur":1,`
+      + `"args":{"ticks":1,"count":1,"nested":0}},`,
+    `{"ph":"X","pid":1,"tid":1,"name":"GAP: 2 events lost","cat":"gap","ts":6,"dur":3,"args":{}},`,
+    `{"ph":"i","pid":1,"tid":3,"name":"total","cat":"total","ts":9,"s":"t",`
+      + `"args":{"ticks":5,"own":4}},`,
+    `{"ph":"M","pid":1,"tid":3,"name":"thread_name","args":{"name":"task:x"}},`,
+    `{"ph":"i","pid":1,"tid":4,"name":"total","cat":"total","ts":9,"s":"t",`
+      + `"args":{"ticks":1,"own":0}},`,
+    `{"ph":"M","pid":1,"tid":4,"name":"thread_name","args":{"name":"irq:x"}}`,
+    `]}`,
+  ]
+
+  with_tool(() => {
+    stdout = run_command("--format json --before 0", input: input).stdout
+    expect stdout == expected.join("\n") + "\n"
+    _ = json.parse(stdout)
+    _ = json.parse(run_command("--format json", input: "").stdout)
   })
 }

@@ -1,5 +1,5 @@
 // What a thinned trace is made of.
-import ./trace { Name, Ticks }
+import ./trace { Name, Names, Ticks }
 
 // Every row is on one track, as a viewer would draw it.
 pub type TrackId =
@@ -8,8 +8,24 @@ pub type TrackId =
   | task(Name)
   | interrupt(Name)
 
+pub fn TrackId.label(self, names: Names) -> Text {
+  match self {
+    :cpu => "cpu"
+    :unknown => "unknown"
+    :task(name) => "task:{names.text(name)}"
+    :interrupt(name) => "irq:{names.text(name)}"
+  }
+}
+
 // An interrupt is a call of its handler, on the interrupt's own track.
 pub type Callee = function(Name) | handler
+
+pub fn Callee.label(self, track_label: Str, names: Names) -> Str {
+  match self {
+    :function(name) => names.text(name)
+    :handler => track_label
+  }
+}
 
 // Which end of a call the trace didn't show.
 pub type Cut = start | end

@@ -1,19 +1,19 @@
 // Writes rows as tab-separated values. A column that doesn't apply has a dash.
-import ./rows { Callee, Row, TrackId }
+import ./rows { Row }
 import ./trace { Names }
 
 pub const header = "kind\ttrack\tstart\tend\tticks\town\tcount\tnested\tcut\tname\n"
 
 pub fn add_row(edit text: Text, row: Row, names: Names) {
-  track = label(row.track, names)
+  track = row.track.label(names)
   match row.detail {
     :call(call) => {
       cut = call.cut?.name else "-"
       text.add("call\t{track}\t{row.start}\t{row.end}\t{call.ticks}\t{call.own}\t1\t-\t{cut}")
-      text.add("\t{callee_name(call.callee, track, names)}\n")
+      text.add("\t{call.callee.label(track, names)}\n")
     }
     :summary(summary) => {
-      name = if summary.callee is some(callee) { callee_name(callee, track, names) } else { "-" }
+      name = if summary.callee is some(callee) { callee.label(track, names) } else { "-" }
       text.add("summary\t{track}\t{row.start}\t{row.end}\t{summary.ticks}\t{summary.ticks}")
       text.add("\t{summary.count}\t{summary.nested}\t-\t{name}\n")
     }
@@ -23,24 +23,8 @@ pub fn add_row(edit text: Text, row: Row, names: Names) {
       text.add("gap\t{track}\t{row.start}\t{row.end}\t{row.end - row.start}\t-\t{count}\t-\t-\t-\n")
     }
     :turn(task, ticks) => {
-      text.add("turn\t{track}\t{row.start}\t{row.end}\t{ticks}\t-\t-\t-\t-\t{label(task, names)}\n")
+      text.add("turn\t{track}\t{row.start}\t{row.end}\t{ticks}\t-\t-\t-\t-\t{task.label(names)}\n")
     }
     :total(ticks, own) => text.add("total\t{track}\t-\t-\t{ticks}\t{own}\t-\t-\t-\t-\n")
-  }
-}
-
-fn callee_name(callee: Callee, track: Str, names: Names) -> Str {
-  match callee {
-    :function(name) => names.text(name)
-    :handler => track
-  }
-}
-
-fn label(track: TrackId, names: Names) -> Text {
-  match track {
-    :cpu => "cpu"
-    :unknown => "unknown"
-    :task(name) => "task:{names.text(name)}"
-    :interrupt(name) => "irq:{names.text(name)}"
   }
 }
