@@ -1,0 +1,48 @@
+#!/bin/sh
+# Runs large traces through the built program, $PROGRAM.
+set -eu
+
+# Ten million events: four tasks take turns, and a timer interrupts some of their calls.
+# The generator adds up each task's ticks and all the calls for itself.
+awk 'function spend(who, n) { t += n; ticks[who] += n }
+BEGIN {
+  t = 0
+  for (turn = 0; turn < 12500; turn++) {
+    task = "task:t" turn % 4
+    print t, "switch t" turn % 4
+    print t, "enter step"
+    for (i = 0; i < 200; i++) {
+      spend(task, 1); print t, "enter read_sensor"
+      spend(task, 2); print t, "enter filter_" i % 7
+      if (i == 100) {
+        print t, "irq timer"
+        spend("irq:timer", 20); print t, "iret timer"
+        calls++
+      }
+      if (i == 150 && turn % 2500 == 1) print t, "miss t1"
+      spend(task, 3); print t, "exit filter_" i % 7
+      spend(task, 1); print t, "exit read_sensor"
+      calls += 2
+    }
+    print t, "exit step"
+    calls++
+    if (turn % 5000 == 4999) { t += 500; print t, "lost 100" }
+  }
+  for (who in ticks) print who, ticks[who] > "expected"
+  print "calls", calls > "expected"
+}' | "$PROGRAM" > thinned
+
+awk -F '\t' '
+  $1 == "call" || $1 == "summary" || $1 == "total" { own[$2] += $6 }
+  $1 == "call" || $1 == "summary" { calls += $7 + $8 }
+  END { for (who in own) print who, own[who]; print "calls", calls }' thinned | sort > found
+sort expected | diff - found
+[ "$(grep -c '^miss' thinned)" = 5 ]
+[ "$(grep -c '^gap' thinned)" = 2 ]
+[ "$(wc -l < thinned)" -lt 100000 ]
+
+# No exit matches an entry, so the stack grows to half a million calls. This would take many
+# minutes if each exit searched it.
+awk 'BEGIN { for (t = 0; t < 500000; t++) { print t, "enter f"; print t, "exit g" } }' > stray
+timeout 60 "$PROGRAM" stray > thinned
+[ "$(grep -c '^call' thinned)" = 1000000 ]
