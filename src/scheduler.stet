@@ -24,12 +24,12 @@ pub fn Scheduler.apply(edit self, event: Event, policy: Policy, edit out: List<R
 
   if event.action is not :lost(_) { @run_until(event.at) }
   match event.action {
-    :enter(name) => @track(@running()).enter(:function(name), event.at, policy, edit out)
-    :exit(name) => @track(@running()).exit(:function(name), event.at, policy, edit out)
+    :enter(name) => @track(@running()).enter(:function(name), policy, edit out)
+    :exit(name) => @track(@running()).exit(:function(name), policy, edit out)
     :switch(task) => @switch_to(:task(task), edit out)
     :irq(name) => @begin_interrupt(:interrupt(name), policy, edit out)
     :iret(name) => @end_interrupt(:interrupt(name), policy, edit out)
-    :miss(task) => @track(:task(task)).miss(event.at, edit out)
+    :miss(task) => @track(:task(task)).miss(edit out)
     :lost(count) => @skip_gap(event.at, count, edit out)
   }
 }
@@ -37,78 +37,82 @@ pub fn Scheduler.apply(edit self, event: Event, policy: Policy, edit out: List<R
 // Ends the trace at its last event.
 pub fn Scheduler.finish(edit self, edit out: List<Row>) {
   @switch_to(:unknown, edit out)
-  for _, edit track in @tracks { track.finish(@now, edit out) }
+  for _, edit track in @tracks {
+    track.wait_until(@now)
+    track.finish(edit out)
+  }
 }
 
 fn Scheduler.running(self) -> TrackId { @interrupts.last() else @turn.task }
 
+// Returns the track, with its clock brought up to now.
 fn Scheduler.track(edit self, id: TrackId) -> edit Track {
-  since = @since
-  @tracks.get_or_insert_by(id, () => Track(id, since))
+  (since, now) = (@since, @now)
+  edit track = @tracks.get_or_insert_by(id, () => Track(id, since))
+  track.wait_until(now)
+  track
 }
 
 fn Scheduler.run_until(edit self, at: Ticks) {
   elapsed = at - @now
   if elapsed == 0 { return }
 
-  @track(@running()).charge(elapsed)
+  @track(@running()).run_until(at)
   if @interrupts.is_empty() { @turn.ticks += elapsed }
   @now = at
 }
 
 fn Scheduler.switch_to(edit self, task: TrackId, edit out: List<Row>) {
-  now = @now
-
   // The unknown task's calls go on under its real name, where they can't be matched up.
-  if edit @tracks.get(:unknown) is some(unknown) { unknown.cut_off(now, edit out) }
+  if @tracks.has(:unknown) { @track(:unknown).cut_off(edit out) }
 
-  if @turn.task != :unknown or @turn.start < now {
+  if @turn.task != :unknown or @turn.start < @now {
     out.push(Row {
       track: :cpu,
       start: @turn.start,
-      end: now,
+      end: @now,
       detail: :turn(@turn.task, @turn.ticks),
     })
   }
 
   // Even a task that runs for no time has a total.
   if task != :unknown { _ = @track(task) }
-  @turn = Turn { task, start: now }
+  @turn = Turn { task, start: @now }
 }
 
 fn Scheduler.begin_interrupt(edit self, id: TrackId, policy: Policy, edit out: List<Row>) {
-  now = @now
-
   // An interrupt can't interrupt itself, so its last return must be missing from the trace.
   while @track(id).is_in(:handler) { @abandon_interrupt(edit out) }
 
-  @track(id).enter(:handler, now, policy, edit out)
+  @track(id).enter(:handler, policy, edit out)
   @interrupts.push(id)
 }
 
 fn Scheduler.end_interrupt(edit self, id: TrackId, policy: Policy, edit out: List<Row>) {
-  now = @now
   if not @track(id).is_in(:handler) {
-    @track(id).mark_stray_exit(:handler, now, edit out)
+    @track(id).mark_stray_exit(:handler, edit out)
     return
   }
 
   while @running() != id { @abandon_interrupt(edit out) }
-  @track(id).exit(:handler, now, policy, edit out)
+  @track(id).exit(:handler, policy, edit out)
   @interrupts.pop()
 }
 
 // Ends the innermost interrupt, whose return the trace doesn't show.
 fn Scheduler.abandon_interrupt(edit self, edit out: List<Row>) {
-  now = @now
   id = @interrupts.pop() else panic("a track is in its handler only while it's in `interrupts`")
-  @track(id).cut_off(now, edit out)
+  @track(id).cut_off(edit out)
 }
 
 // Nothing is known of the time since the last event, or of who is running after it.
 fn Scheduler.skip_gap(edit self, end: Ticks, lost: Int?, edit out: List<Row>) {
   @switch_to(:unknown, edit out)
-  for _, edit track in @tracks { track.skip_gap(@now, end, edit out) }
+  for _, edit track in @tracks {
+    track.wait_until(@now)
+    track.skip_gap(end, edit out)
+  }
+
   out.push(Row { track: :cpu, start: @now, end, detail: :gap(lost) })
 
   @now = end

@@ -39,6 +39,7 @@ fn Run.followed_by(self, next: Run) -> Run {
 
 pub type Track {
   pub readonly id: TrackId,
+  pub readonly now: Ticks,
   pub readonly ticks: Ticks = 0,  // all its running time so far
   own: Ticks = 0,  // that of the innermost call itself, or if there's none, that outside any call
   origin: Origin,
@@ -50,75 +51,88 @@ pub type Track {
   open_counts: Map<Callee, Int> = Map(),
 }
 
-pub fn Track.new(id: TrackId, since: Ticks) -> Track { Track { id, origin: Origin { at: since } } }
-
-// Counts time for which this track had the processor.
-pub fn Track.charge(edit self, ticks: Ticks) {
-  @ticks += ticks
-  @own += ticks
+pub fn Track.new(id: TrackId, since: Ticks) -> Track {
+  Track { id, now: since, origin: Origin { at: since } }
 }
 
-pub fn Track.enter(edit self, callee: Callee, at: Ticks, policy: Policy, edit out: List<Row>) {
+// Passes time in which something else has the processor.
+pub fn Track.wait_until(edit self, time: Ticks) {
+  require time >= @now
+
+  @now = time
+}
+
+// Passes time in which this track has the processor.
+pub fn Track.run_until(edit self, time: Ticks) {
+  require time >= @now
+
+  @ticks += time - @now
+  @own += time - @now
+  @now = time
+}
+
+pub fn Track.enter(edit self, callee: Callee, policy: Policy, edit out: List<Row>) {
   // A run ends at a window, even one in which this track made no calls.
   if @runs.last() is some(run) and policy.has_window_since(run.start) { @write_runs(edit out) }
-  @push_frame(callee, at)
+  @push_frame(callee)
 }
 
-fn Track.push_frame(edit self, callee: Callee, at: Ticks) {
-  @open.push(Frame { callee, start: at, ticks_at_start: @ticks, caller_own: @own })
+fn Track.push_frame(edit self, callee: Callee) {
+  @open.push(Frame { callee, start: @now, ticks_at_start: @ticks, caller_own: @own })
   @open_counts.increment(callee)
   @own = 0
 }
 
 pub fn Track.is_in(self, callee: Callee) -> Bool { (@open_counts.get(callee) else 0) > 0 }
 
-pub fn Track.exit(edit self, callee: Callee, at: Ticks, policy: Policy, edit out: List<Row>) {
+pub fn Track.exit(edit self, callee: Callee, policy: Policy, edit out: List<Row>) {
   if @is_in(callee) {
     // Calls inside it that haven't exited were left by a long jump or an exception.
-    while @open[@open.size - 1].callee != callee { @write_call(at, :end, edit out) }
-    if @can_fold(policy) { @fold_call(at) } else { @write_call(at, none, edit out) }
+    while @open[@open.size - 1].callee != callee { @write_call(:end, edit out) }
+    if @can_fold(policy) { @fold_call() } else { @write_call(none, edit out) }
   } else if @open.is_empty() {
-    @exit_earlier_call(callee, at, edit out)
+    @exit_earlier_call(callee, edit out)
   } else {
-    @mark_stray_exit(callee, at, edit out)
+    @mark_stray_exit(callee, edit out)
   }
 }
 
 // Ends a call that was already running at the origin, and so holds all that came since.
-fn Track.exit_earlier_call(edit self, callee: Callee, at: Ticks, edit out: List<Row>) {
+fn Track.exit_earlier_call(edit self, callee: Callee, edit out: List<Row>) {
   @write_runs(edit out)
   call = Call { callee, ticks: @ticks - @origin.ticks, own: @own - @origin.own, cut: :start }
-  out.push(Row { track: @id, start: @origin.at, end: at, detail: :call(call) })
+  out.push(Row { track: @id, start: @origin.at, end: @now, detail: :call(call) })
   @own = @origin.own
 }
 
 // Shows an exit whose entry went missing as a call of no length.
-pub fn Track.mark_stray_exit(edit self, callee: Callee, at: Ticks, edit out: List<Row>) {
-  @push_frame(callee, at)
-  @write_call(at, :start, edit out)
+pub fn Track.mark_stray_exit(edit self, callee: Callee, edit out: List<Row>) {
+  @push_frame(callee)
+  @write_call(:start, edit out)
 }
 
 // Marks a missed deadline, and keeps every call that's open.
-pub fn Track.miss(edit self, at: Ticks, edit out: List<Row>) {
+pub fn Track.miss(edit self, edit out: List<Row>) {
   @write_runs(edit out)
-  out.push(Row { track: @id, start: at, end: at, detail: :miss })
+  out.push(Row { track: @id, start: @now, end: @now, detail: :miss })
 }
 
 // Ends every open call, because the trace doesn't show the rest of it.
-pub fn Track.cut_off(edit self, at: Ticks, edit out: List<Row>) {
-  while not @open.is_empty() { @write_call(at, :end, edit out) }
+pub fn Track.cut_off(edit self, edit out: List<Row>) {
+  while not @open.is_empty() { @write_call(:end, edit out) }
   @write_runs(edit out)
 }
 
-// Ends everything at the start of a gap, and begins again at its end.
-pub fn Track.skip_gap(edit self, start: Ticks, end: Ticks, edit out: List<Row>) {
-  @cut_off(start, edit out)
+// Ends everything now, at the start of a gap, and begins again at its end.
+pub fn Track.skip_gap(edit self, end: Ticks, edit out: List<Row>) {
+  @cut_off(edit out)
+  @wait_until(end)
   @origin = Origin { at: end, ticks: @ticks, own: @own }
 }
 
-pub fn Track.finish(edit self, at: Ticks, edit out: List<Row>) {
-  @cut_off(at, edit out)
-  out.push(Row { track: @id, start: at, end: at, detail: :total(@ticks, @own) })
+pub fn Track.finish(edit self, edit out: List<Row>) {
+  @cut_off(edit out)
+  out.push(Row { track: @id, start: @now, end: @now, detail: :total(@ticks, @own) })
 }
 
 // Says whether the innermost call would be folded if it exited now.
@@ -130,7 +144,7 @@ fn Track.can_fold(self, policy: Policy) -> Bool {
 }
 
 // Ends the innermost call, and adds it, with all the calls that it made, to its caller's run.
-fn Track.fold_call(edit self, at: Ticks) {
+fn Track.fold_call(edit self) {
   var ticks = @own, nested = 0
   if pop_run(edit @runs, @open.size) is some(inner) {
     ticks += inner.summary.ticks
@@ -142,7 +156,7 @@ fn Track.fold_call(edit self, at: Ticks) {
   @own = frame.caller_own
 
   summary = Summary { callee: frame.callee, ticks, count: 1, nested }
-  var run = Run { depth: @open.size, start: frame.start, end: at, summary }
+  var run = Run { depth: @open.size, start: frame.start, end: @now, summary }
   if pop_run(edit @runs, @open.size) is some(earlier) { run = earlier.followed_by(run) }
   @runs.push(run)
 }
@@ -162,13 +176,13 @@ fn Track.write_runs(edit self, edit out: List<Row>) {
 }
 
 // Ends the innermost call, and gives it a row of its own.
-fn Track.write_call(edit self, at: Ticks, cut: Cut?, edit out: List<Row>) {
+fn Track.write_call(edit self, cut: Cut?, edit out: List<Row>) {
   @write_runs(edit out)
   frame = @open.pop() else panic("a call is open")
   @open_counts[frame.callee] -= 1
   @kept = @open.size
 
   call = Call { callee: frame.callee, ticks: @ticks - frame.ticks_at_start, own: @own, cut }
-  out.push(Row { track: @id, start: frame.start, end: at, detail: :call(call) })
+  out.push(Row { track: @id, start: frame.start, end: @now, detail: :call(call) })
   @own = frame.caller_own
 }
