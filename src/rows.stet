@@ -54,3 +54,13 @@ pub type Detail =
   | total(ticks: Ticks, own: Ticks)    // `own` is the time that was spent outside any call
 
 pub data Row { track: TrackId, start: Ticks, end: Ticks, detail: Detail }
+
+// The running time that this row accounts for, and no other row does.
+pub spec fn Row.own_ticks(self) -> Int {
+  match @detail {
+    :call(call) => call.own
+    :summary(summary) => summary.ticks
+    :total(_, own) => own
+    :miss | :gap(_) | :turn(_, _) => 0
+  }
+}

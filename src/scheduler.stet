@@ -22,6 +22,13 @@ pub fn Scheduler.new(start: Ticks) -> Scheduler {
 pub fn Scheduler.apply(edit self, event: Event, policy: Policy, edit out: List<Row>) {
   require event.at >= @now
 
+  // The time since the last event goes to whoever was running, unless it's a gap.
+  claim @now == event.at
+  claim every id: TrackId {
+    is_charged = id == (old self).running() and event.action is not :lost(_)
+    @ticks_of(id) == (old self).ticks_of(id) + if is_charged { event.at - old @now } else { 0 }
+  }
+
   if event.action is not :lost(_) { @run_until(event.at) }
   match event.action {
     :enter(name) => @track(@running()).enter(:function(name), policy, edit out)
@@ -36,11 +43,20 @@ pub fn Scheduler.apply(edit self, event: Event, policy: Policy, edit out: List<R
 
 // Ends the trace at its last event.
 pub fn Scheduler.finish(edit self, edit out: List<Row>) {
+  claim @has_ticks_of(old self)
+  claim every _, track in @tracks { track.written.sum(row => row.own_ticks()) == track.ticks }
+
   @switch_to(:unknown, edit out)
   for _, edit track in @tracks {
     track.wait_until(@now)
     track.finish(edit out)
   }
+}
+
+spec fn Scheduler.ticks_of(self, id: TrackId) -> Int { @tracks.get(id)?.ticks else 0 }
+
+spec fn Scheduler.has_ticks_of(self, other: Scheduler) -> Bool {
+  every id: TrackId { @ticks_of(id) == other.ticks_of(id) }
 }
 
 fn Scheduler.running(self) -> TrackId { @interrupts.last() else @turn.task }
@@ -63,6 +79,8 @@ fn Scheduler.run_until(edit self, at: Ticks) {
 }
 
 fn Scheduler.switch_to(edit self, task: TrackId, edit out: List<Row>) {
+  claim @has_ticks_of(old self)
+
   // The unknown task's calls go on under its real name, where they can't be matched up.
   if @tracks.has(:unknown) { @track(:unknown).cut_off(edit out) }
 
@@ -81,6 +99,8 @@ fn Scheduler.switch_to(edit self, task: TrackId, edit out: List<Row>) {
 }
 
 fn Scheduler.begin_interrupt(edit self, id: TrackId, policy: Policy, edit out: List<Row>) {
+  claim @has_ticks_of(old self)
+
   // An interrupt can't interrupt itself, so its last return must be missing from the trace.
   while @track(id).is_in(:handler) { @abandon_interrupt(edit out) }
 
@@ -89,6 +109,8 @@ fn Scheduler.begin_interrupt(edit self, id: TrackId, policy: Policy, edit out: L
 }
 
 fn Scheduler.end_interrupt(edit self, id: TrackId, policy: Policy, edit out: List<Row>) {
+  claim @has_ticks_of(old self)
+
   if not @track(id).is_in(:handler) {
     @track(id).mark_stray_exit(:handler, edit out)
     return
@@ -101,12 +123,16 @@ fn Scheduler.end_interrupt(edit self, id: TrackId, policy: Policy, edit out: Lis
 
 // Ends the innermost interrupt, whose return the trace doesn't show.
 fn Scheduler.abandon_interrupt(edit self, edit out: List<Row>) {
+  claim @has_ticks_of(old self)
+
   id = @interrupts.pop() else panic("a track is in its handler only while it's in `interrupts`")
   @track(id).cut_off(edit out)
 }
 
 // Nothing is known of the time since the last event, or of who is running after it.
 fn Scheduler.skip_gap(edit self, end: Ticks, lost: Int?, edit out: List<Row>) {
+  claim @has_ticks_of(old self)
+
   @switch_to(:unknown, edit out)
   for _, edit track in @tracks {
     track.wait_until(@now)

@@ -37,6 +37,10 @@ fn Run.followed_by(self, next: Run) -> Run {
   Run { depth: @depth, start: @start, end: next.end, summary }
 }
 
+fn Run.row(self, track: TrackId) -> Row {
+  Row { track, start: @start, end: @end, detail: :summary(@summary) }
+}
+
 pub type Track {
   pub readonly id: TrackId,
   pub readonly now: Ticks,
@@ -49,6 +53,26 @@ pub type Track {
 
   // How many frames each callee has. Without it, every stray exit would search the whole stack.
   open_counts: Map<Callee, Int> = Map(),
+
+  // Every row that this track has put out.
+  pub readonly written: ProofOnly<List<Row>> = proof_only([]),
+}
+  // No tick is lost or counted twice: each is in one row, or is waiting for one.
+  claim @ticks
+    == @written.sum(row => row.own_ticks())
+      + @runs.sum(run => run.summary.ticks)
+      + @open.sum(frame => frame.caller_own)
+      + @own
+
+// Says that `out` got just the rows that were added to `written`.
+spec fn puts_out(before: Track, after: Track, out_before: [Row], out: [Row]) -> Bool {
+  before.written.is_prefix_of(after.written)
+    and out == out_before + after.written[before.written.size..]
+}
+
+fn write(edit written: ProofOnly<List<Row>>, edit out: List<Row>, take row: Row) {
+  written = proof_only(written + [row])
+  out.push(row)
 }
 
 pub fn Track.new(id: TrackId, since: Ticks) -> Track {
@@ -72,6 +96,8 @@ pub fn Track.run_until(edit self, time: Ticks) {
 }
 
 pub fn Track.enter(edit self, callee: Callee, policy: Policy, edit out: List<Row>) {
+  claim puts_out(old self, self, old out, out)
+
   // A run ends at a window, even one in which this track made no calls.
   if @runs.last() is some(run) and policy.has_window_since(run.start) { @write_runs(edit out) }
   @push_frame(callee)
@@ -86,6 +112,8 @@ fn Track.push_frame(edit self, callee: Callee) {
 pub fn Track.is_in(self, callee: Callee) -> Bool { (@open_counts.get(callee) else 0) > 0 }
 
 pub fn Track.exit(edit self, callee: Callee, policy: Policy, edit out: List<Row>) {
+  claim puts_out(old self, self, old out, out)
+
   if @is_in(callee) {
     // Calls inside it that haven't exited were left by a long jump or an exception.
     while @open[@open.size - 1].callee != callee { @write_call(:end, edit out) }
@@ -99,40 +127,69 @@ pub fn Track.exit(edit self, callee: Callee, policy: Policy, edit out: List<Row>
 
 // Ends a call that was already running at the origin, and so holds all that came since.
 fn Track.exit_earlier_call(edit self, callee: Callee, edit out: List<Row>) {
+  claim puts_out(old self, self, old out, out)
+
   @write_runs(edit out)
   call = Call { callee, ticks: @ticks - @origin.ticks, own: @own - @origin.own, cut: :start }
-  out.push(Row { track: @id, start: @origin.at, end: @now, detail: :call(call) })
+  write(edit @written, edit out, Row {
+    track: @id,
+    start: @origin.at,
+    end: @now,
+    detail: :call(call),
+  })
+
   @own = @origin.own
 }
 
 // Shows an exit whose entry went missing as a call of no length.
 pub fn Track.mark_stray_exit(edit self, callee: Callee, edit out: List<Row>) {
+  claim puts_out(old self, self, old out, out)
+
   @push_frame(callee)
   @write_call(:start, edit out)
 }
 
 // Marks a missed deadline, and keeps every call that's open.
 pub fn Track.miss(edit self, edit out: List<Row>) {
+  claim puts_out(old self, self, old out, out)
+
   @write_runs(edit out)
-  out.push(Row { track: @id, start: @now, end: @now, detail: :miss })
+  write(edit @written, edit out, Row { track: @id, start: @now, end: @now, detail: :miss })
 }
 
 // Ends every open call, because the trace doesn't show the rest of it.
 pub fn Track.cut_off(edit self, edit out: List<Row>) {
+  claim puts_out(old self, self, old out, out)
+
   while not @open.is_empty() { @write_call(:end, edit out) }
   @write_runs(edit out)
 }
 
 // Ends everything now, at the start of a gap, and begins again at its end.
 pub fn Track.skip_gap(edit self, end: Ticks, edit out: List<Row>) {
+  claim puts_out(old self, self, old out, out)
+
   @cut_off(edit out)
   @wait_until(end)
   @origin = Origin { at: end, ticks: @ticks, own: @own }
 }
 
 pub fn Track.finish(edit self, edit out: List<Row>) {
+  claim puts_out(old self, self, old out, out)
+
+  // The track's rows add up to its running time, which the last of them gives.
+  claim @written.sum(row => row.own_ticks()) == old @ticks
+  claim out.last() is some(row) and row.detail is :total(ticks, _) and ticks == old @ticks
+
   @cut_off(edit out)
-  out.push(Row { track: @id, start: @now, end: @now, detail: :total(@ticks, @own) })
+  write(edit @written, edit out, Row {
+    track: @id,
+    start: @now,
+    end: @now,
+    detail: :total(@ticks, @own),
+  })
+
+  @own = 0
 }
 
 // Says whether the innermost call would be folded if it exited now.
@@ -167,8 +224,13 @@ fn pop_run(edit runs: List<Run>, depth: Size) -> Run? {
 
 // Gives each waiting run its row, which means that every open call has to be kept.
 fn Track.write_runs(edit self, edit out: List<Row>) {
-  for run in @runs {
-    out.push(Row { track: @id, start: run.start, end: run.end, detail: :summary(run.summary) })
+  claim puts_out(old self, self, old out, out)
+
+  for i, run in @runs {
+    invariant puts_out(old self, self, old out, out)
+    invariant @written == old @written + @runs[..i].map(each_run => each_run.row(@id))
+
+    write(edit @written, edit out, run.row(@id))
   }
 
   @runs.clear()
@@ -177,12 +239,20 @@ fn Track.write_runs(edit self, edit out: List<Row>) {
 
 // Ends the innermost call, and gives it a row of its own.
 fn Track.write_call(edit self, cut: Cut?, edit out: List<Row>) {
+  claim puts_out(old self, self, old out, out)
+
   @write_runs(edit out)
   frame = @open.pop() else panic("a call is open")
   @open_counts[frame.callee] -= 1
   @kept = @open.size
 
   call = Call { callee: frame.callee, ticks: @ticks - frame.ticks_at_start, own: @own, cut }
-  out.push(Row { track: @id, start: frame.start, end: @now, detail: :call(call) })
+  write(edit @written, edit out, Row {
+    track: @id,
+    start: frame.start,
+    end: @now,
+    detail: :call(call),
+  })
+
   @own = frame.caller_own
 }
