@@ -64,3 +64,13 @@ pub spec fn Row.own_ticks(self) -> Int {
     :miss | :gap(_) | :turn(_, _) => 0
   }
 }
+
+// Each row either comes after an earlier one, or is a call that holds the whole of it.
+pub spec fn nest_properly(rows: [Row]) -> Bool {
+  every j, later in rows {
+    later.start <= later.end and every i in 0..j {
+      rows[i].end <= later.start
+        or (later.detail is :call(_) and later.start <= rows[i].start and rows[i].end <= later.end)
+    }
+  }
+}

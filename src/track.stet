@@ -4,7 +4,7 @@
 // the caller may turn out to be brief too. Once something inside a call has a row, that call is
 // kept, so all the waiting runs are written first. That puts the rows in order of their ends.
 import ./policy { Policy }
-import ./rows { Call, Callee, Cut, Row, Summary, TrackId }
+import ./rows { Call, Callee, Cut, Row, Summary, TrackId, nest_properly }
 import ./trace { Ticks }
 
 // A call that hasn't ended yet.
@@ -63,6 +63,44 @@ pub type Track {
       + @runs.sum(run => run.summary.ticks)
       + @open.sum(frame => frame.caller_own)
       + @own
+
+  claim nest_properly(@written)
+  claim every row in @written { row.track == @id }
+
+  // The rest say why the rows that are still to come will nest too. First, the open calls nest.
+  claim @origin.at <= @now and @kept <= @open.size
+  claim every frame in @open { @origin.at <= frame.start <= @now }
+  claim every j in 0..@open.size {
+    every i in 0..j { @open[i].start <= @open[j].start }
+  }
+
+  // The waiting runs follow one another, and each is inside just the calls that made it.
+  claim every run in @runs {
+    @origin.at <= run.start <= run.end <= @now and run.depth <= @open.size
+  }
+  claim every j in 0..@runs.size {
+    every i in 0..j {
+      @runs[i].end <= @runs[j].start and @runs[i].depth < @runs[j].depth
+    }
+  }
+  claim every run in @runs {
+    every i, frame in @open {
+      if i < run.depth { frame.start <= run.start } else { run.end <= frame.start }
+    }
+  }
+
+  // A written row is before every run, and is either inside a kept call or before it.
+  claim every row in @written {
+    row.end <= @now and (row.end <= @origin.at or @origin.at <= row.start)
+  }
+  claim every row in @written {
+    every run in @runs { row.end <= run.start }
+  }
+  claim every row in @written {
+    every i, frame in @open {
+      row.end <= frame.start or (i < @kept and frame.start <= row.start)
+    }
+  }
 
 // Says that `out` got just the rows that were added to `written`.
 spec fn puts_out(before: Track, after: Track, out_before: [Row], out: [Row]) -> Bool {
@@ -127,6 +165,7 @@ pub fn Track.exit(edit self, callee: Callee, policy: Policy, edit out: List<Row>
 
 // Ends a call that was already running at the origin, and so holds all that came since.
 fn Track.exit_earlier_call(edit self, callee: Callee, edit out: List<Row>) {
+  proved require @open.is_empty()
   claim puts_out(old self, self, old out, out)
 
   @write_runs(edit out)
@@ -202,6 +241,8 @@ fn Track.can_fold(self, policy: Policy) -> Bool {
 
 // Ends the innermost call, and adds it, with all the calls that it made, to its caller's run.
 fn Track.fold_call(edit self) {
+  proved require @open.size > @kept
+
   var ticks = @own, nested = 0
   if pop_run(edit @runs, @open.size) is some(inner) {
     ticks += inner.summary.ticks
@@ -224,6 +265,7 @@ fn pop_run(edit runs: List<Run>, depth: Size) -> Run? {
 
 // Gives each waiting run its row, which means that every open call has to be kept.
 fn Track.write_runs(edit self, edit out: List<Row>) {
+  claim @runs.is_empty() and @kept == @open.size and @open == old @open
   claim puts_out(old self, self, old out, out)
 
   for i, run in @runs {
