@@ -29,6 +29,11 @@ pub fn Scheduler.apply(edit self, event: Event, policy: Policy, edit out: List<R
     @ticks_of(id) == (old self).ticks_of(id) + if is_charged { event.at - old @now } else { 0 }
   }
 
+  // A missed deadline protects the calls of the task that it names, whoever is running.
+  claim if event.action is :miss(task) {
+    @tracks.get(:task(task)) is some(track) and track.is_all_late()
+  }
+
   if event.action is not :lost(_) { @run_until(event.at) }
   match event.action {
     :enter(name) => @track(@running()).enter(:function(name), policy, edit out)

@@ -56,6 +56,9 @@ pub type Track {
 
   // Every row that this track has put out.
   pub readonly written: ProofOnly<List<Row>> = proof_only([]),
+
+  // Every call that was open when this task missed a deadline.
+  late: ProofOnly<List<Frame>> = proof_only([]),
 }
   // No tick is lost or counted twice: each is in one row, or is waiting for one.
   claim @ticks
@@ -64,11 +67,15 @@ pub type Track {
       + @open.sum(frame => frame.caller_own)
       + @own
 
+  // A late call is never folded: it has a row of its own, or is still open and will get one.
+  claim @kept <= @open.size
+  claim every frame in @late { @open[..@kept].has(frame) or has_row(@written, frame) }
+
   claim nest_properly(@written)
   claim every row in @written { row.track == @id }
 
   // The rest say why the rows that are still to come will nest too. First, the open calls nest.
-  claim @origin.at <= @now and @kept <= @open.size
+  claim @origin.at <= @now
   claim every frame in @open { @origin.at <= frame.start <= @now }
   claim every j in 0..@open.size {
     every i in 0..j { @open[i].start <= @open[j].start }
@@ -101,6 +108,12 @@ pub type Track {
       row.end <= frame.start or (i < @kept and frame.start <= row.start)
     }
   }
+
+spec fn has_row(rows: [Row], frame: Frame) -> Bool {
+  any row in rows {
+    row.detail is :call(call) and call.callee == frame.callee and row.start == frame.start
+  }
+}
 
 // Says that `out` got just the rows that were added to `written`.
 spec fn puts_out(before: Track, after: Track, out_before: [Row], out: [Row]) -> Bool {
@@ -147,6 +160,10 @@ fn Track.push_frame(edit self, callee: Callee) {
   @own = 0
 }
 
+pub spec fn Track.is_all_late(self) -> Bool {
+  every frame in @open { @late.has(frame) }
+}
+
 pub fn Track.is_in(self, callee: Callee) -> Bool { (@open_counts.get(callee) else 0) > 0 }
 
 pub fn Track.exit(edit self, callee: Callee, policy: Policy, edit out: List<Row>) {
@@ -190,10 +207,12 @@ pub fn Track.mark_stray_exit(edit self, callee: Callee, edit out: List<Row>) {
 
 // Marks a missed deadline, and keeps every call that's open.
 pub fn Track.miss(edit self, edit out: List<Row>) {
+  claim @late == old @late + old @open and @kept == old @open.size
   claim puts_out(old self, self, old out, out)
 
   @write_runs(edit out)
   write(edit @written, edit out, Row { track: @id, start: @now, end: @now, detail: :miss })
+  @late = proof_only(@late + @open)
 }
 
 // Ends every open call, because the trace doesn't show the rest of it.
@@ -219,6 +238,7 @@ pub fn Track.finish(edit self, edit out: List<Row>) {
   // The track's rows add up to its running time, which the last of them gives.
   claim @written.sum(row => row.own_ticks()) == old @ticks
   claim out.last() is some(row) and row.detail is :total(ticks, _) and ticks == old @ticks
+  claim every frame in old @late { has_row(@written, frame) }
 
   @cut_off(edit out)
   write(edit @written, edit out, Row {
