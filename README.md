@@ -1,3 +1,81 @@
 # thin-trace
 
-Shrinks the execution trace of a real-time system. SPEC.md has the brief.
+Shrinks a real-time system's execution trace by folding runs of brief calls into summaries. It keeps
+full detail around missed deadlines, and each task's exact running time.
+
+Build it with `stet release -o out/thin-trace`. It reads a file, or else standard input:
+
+    out/thin-trace --before 50 examples/late.trace
+    out/thin-trace --format json < examples/late.trace > late.json
+
+The first of those prints this table, separated by tabs:
+
+    kind     track         start  end  ticks  own  count  nested  cut    name
+    turn     cpu           0      302  277    -    -      -       -      task:control
+    call     task:logger   480    483  3      3    1      -       -      put_char
+    summary  task:control  12     54   12     12   3      0       -      read_sensor
+    miss     task:control  500    500  -      -    -      -       -      -
+    turn     cpu           302    520  218    -    -      -       -      task:logger
+    call     task:control  300    521  3      3    1      -       -      lock
+    call     task:control  10     530  277    262  1      -       -      step
+    turn     cpu           520    530  10     -    -      -       -      task:control
+    summary  irq:timer     20     45   25     25   1      0       -      irq:timer
+    gap      cpu           530    900  370    -    14     -       -      -
+    call     task:logger   900    950  50     50   1      -       start  flush
+    turn     cpu           900    950  50     -    -      -       -      task:logger
+    total    task:control  -      -    287    10   -      -       -      -
+    total    irq:timer     -      -    25     0    -      -       -      -
+    total    task:logger   -      -    268    215  -      -       -      -
+
+| Option | Default | Meaning |
+|-|-|-|
+| `--brief TICKS` | 100 | Fold calls that run for fewer ticks than this. 0 folds nothing. |
+| `--before TICKS` | 10000 | Fold nothing, in any task, for this long before a missed deadline. |
+| `--after TICKS` | 1000 | Fold nothing for this long after one. |
+| `--format NAME` | `tsv` | `json` writes Chrome's Trace Event Format, with a tick as a microsecond. |
+
+It holds only the last `--before` ticks of events, the open calls and the names, so a trace can be
+of any length. Ten million events (245 MB) took under a second and under 15 MB.
+
+It exits with 1 for a damaged line, 2 for a wrong option or input that can't be read, and 3 if output
+was lost. The output is then incomplete. To get past a damaged line, replace it with `TICK lost`.
+
+## The input
+Each line is one event on one processor. Ticks go from 0 to 2^63 - 1, and never backward. A name is
+the rest of its line, and may have spaces. Blank lines and those that begin with `#` are skipped.
+
+| Line | Meaning |
+|-|-|
+| `TICK enter FUNCTION`, `TICK exit FUNCTION` | The running task or interrupt begins or ends a call. |
+| `TICK switch TASK` | This task runs now, or once the interrupts have returned. |
+| `TICK irq NAME`, `TICK iret NAME` | An interrupt begins or returns. Interrupts can nest. |
+| `TICK miss TASK` | This task misses a deadline, whether or not it's running. |
+| `TICK lost`, `TICK lost COUNT` | Events were lost between the previous line and this tick. |
+
+## The output
+Each task and interrupt has a track, whose rows come in order of their ends. At the start and after
+a gap, the running task is `unknown` until the next switch.
+
+| Row | Meaning |
+|-|-|
+| `call` | A call that was kept. `ticks` is its running time, and `own` is that without its callees'. `cut` names an end that the trace didn't show. |
+| `summary` | `count` brief calls in a row, with `nested` more inside them. `ticks` is their running time. It has a name if those `count` calls share one. |
+| `turn` | A task's time from one switch to the next. `ticks` leaves out interrupts. |
+| `miss` | A missed deadline. |
+| `gap` | Lost events, and their `count` if it's known. Every open call is cut off at a gap. |
+| `total` | A track's running time. `own` is the part outside any call, so the track's `own` column adds up to it. |
+
+## What's proved, and what's tested
+Proved, for any events and options:
+- The ticks between two events go to the task or interrupt that's running and to no other, unless
+  they're a gap. However its calls are folded, its rows add up to exactly that total.
+- The spans of a task or an interrupt nest: two are either apart, or one is a call that holds the other.
+- A call that's open when its task misses a deadline gets a row of its own.
+
+Those are about the rows that each track puts out. Reading the lines, passing them through the
+rolling buffer, following who is running and which calls are open, and printing the rows are only
+tested. So are the windows around missed deadlines, each row's own numbers, the gaps, and the `cpu`
+track. Most of that is compared with a plain model on generated traces. The JSON is tested as text,
+and hasn't been tried in a viewer.
+
+That time never runs backward, and that no number overflows, is checked at run time.
