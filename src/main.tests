@@ -1,6 +1,9 @@
 // These tests run the real main on a simulated machine.
 import json
 import server/scenarios { CommandResult, run_command, start_command }
+import ./cases { Case, fixed_cases }
+import ./model { Model }
+import ./viewer { rows_from_json }
 
 fn with_tool(scene: fn()) {
   scenarios.run(main, autostart: false, files: [("in", "0 switch a\n5 enter f\n9 exit f\n")], scene)
@@ -88,6 +91,50 @@ test "--format json writes every kind of row for a viewer" with scenarios {
     expect stdout == expected.join("\n") + "\n"
     _ = json.parse(stdout)
     _ = json.parse(run_command("--format json", input: "").stdout)
+  })
+}
+
+// Runs a case in both formats, and returns the rows that they agree on, with spaces for tabs.
+fn rows_in_both_formats(case: Case) -> List<Text> {
+  options = "--brief {case.brief} --before {case.before} --after {case.after}"
+  as_table = run_command(options, input: case.text("\n"))
+  as_json = run_command("{options} --format json", input: case.text("\n"))
+  expect as_table.exit_code == 0 and as_json.exit_code == 0
+
+  printed: List<Text> = as_table.stdout.lines()[1..].map(line => line.replace("\t", " "))
+  expect rows_from_json(as_json.stdout) == printed
+  printed
+}
+
+test "the table and the JSON both have the model's rows" (case: Case) with scenarios {
+  expected = Model(case.lines(), case.brief, case.before, case.after).rows()
+  with_tool(() => { expect rows_in_both_formats(case).sorted() == expected })
+}
+
+test "the table and the JSON agree on every form of row" with scenarios {
+  // How each form begins and ends.
+  forms = [
+    ("call task:", " - - 1"),
+    ("call irq:", " - - irq:1"),
+    ("call ", " start 1"),
+    ("call ", " end 1"),
+    ("call unknown ", ""),
+    ("summary ", " - 1"),
+    ("summary ", " - -"),  // of mixed calls
+    ("summary unknown ", ""),
+    ("turn ", " unknown"),
+    ("miss ", ""),
+    ("gap ", " - 1 - - -"),
+    ("gap ", " - 2 - - -"),
+    ("gap ", " - - - - -"),  // with no count
+    ("total unknown ", ""),
+  ]
+
+  with_tool(() => {
+    printed = fixed_cases().flat_map(case => rows_in_both_formats(case))
+    for (start, end) in forms {
+      expect printed.any(row => row.starts_with(start) and row.ends_with(end))
+    }
   })
 }
 

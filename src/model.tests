@@ -212,7 +212,8 @@ pub fn Model.rows(self) -> List<Text> {
 
     if line.word == "lost" {
       length = duration(@lines, i)
-      rows.push("gap cpu {line.at - length} {line.at} {length} - {line.name} - - -")
+      count = if line.name.is_empty() { "-" } else { line.name[..] }
+      rows.push("gap cpu {line.at - length} {line.at} {length} - {count} - - -")
     }
 
     if line.word == "switch" or line.word == "lost" or i == 0 {

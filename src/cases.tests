@@ -1,0 +1,64 @@
+// Generates traces, and options to thin them with.
+import random
+import ./model { Line }
+
+pub type Few = Int where 0 <= it <= 12
+pub type Length = Int where 0 <= it <= 150
+
+// Out of every hundred lines, `damage` are of any kind at all, whether or not that makes sense.
+pub data Case { seed: u64, length: Length, damage: Few, brief: Few, before: Few, after: Few }
+
+const words: List<Text> = ["enter", "exit", "switch", "irq", "iret", "miss", "lost"]
+
+pub fn Case.lines(self) -> List<Line> {
+  var rng = random.new(@seed), lines = List<Line>(), at = rng.below(3)
+  var task = "", interrupts = List<Text>(), stacks = Map<Text, List<Text>>()
+  for _ in 0..@length {
+    at += rng.below(3)
+    name = "{1 + rng.below(3)}"  // This also does for a count of lost events.
+    if rng.below(100) < @damage {
+      word = words[rng.below(words.size)]
+      is_uncounted = word == "lost" and name == "3"
+      lines.push(Line { at, word, name: if is_uncounted { "" } else { name } })
+      continue
+    }
+
+    edit stack =
+      stacks.get_or_insert(if interrupts.last() is some(irq) { "irq{irq}" } else { task }, [])
+    roll = rng.below(100)
+    if roll < 2 {
+      lines.push(Line { at, word: "miss", name })
+    } else if roll < 12 {
+      task = name
+      lines.push(Line { at, word: "switch", name })
+    } else if roll < 18 and not interrupts.has(name) {
+      interrupts.push(name)
+      lines.push(Line { at, word: "irq", name })
+    } else if roll >= 45 and stack.pop() is some(callee) {
+      lines.push(Line { at, word: "exit", name: callee })
+    } else if roll >= 45 and interrupts.pop() is some(irq) {
+      lines.push(Line { at, word: "iret", name: irq })
+    } else {
+      stack.push(name)
+      lines.push(Line { at, word: "enter", name })
+    }
+  }
+
+  lines
+}
+
+pub fn Case.text(self, separator: Str) -> Text {
+  @lines().map(line => "{line.at} {line.word} {line.name}").join(separator)
+}
+
+// Long cases that are the same in every run, so that a test can say what they have to reach.
+pub fn fixed_cases() -> List<Case> {
+  List.filled_by(10, seed => Case {
+    seed: u64(seed),
+    length: 150,
+    damage: 5,
+    brief: 6,
+    before: 3,
+    after: 3,
+  })
+}
