@@ -1,0 +1,52 @@
+#!/bin/sh
+# Checks that the memory of the built program, $PROGRAM, doesn't grow with the length of the trace.
+# It compares the peaks of two runs, since what a run needs at first depends on the machine.
+set -eu
+
+if ! env time -f %M -o peak true 2> /dev/null; then
+  echo "GNU time isn't installed" > "$SKIP_FILE"
+  exit 0
+fi
+
+# Keeping as little as 8 bytes in each round would go over this.
+allowed_growth_kb=4096
+few_rounds=20000
+many_rounds=1000000
+
+# Prints a trace that repeats the lines in $2, which are separated by commas, $1 times.
+trace() {
+  awk -v rounds="$1" -v round="$2" 'BEGIN {
+    n = split(round, lines, ",")
+    print 0, "switch a"
+    print 0, "enter main"
+    for (r = 0; r < rounds; r++) for (i = 1; i <= n; i++) print ++t, lines[i]
+  }'
+}
+
+peak_kb() {
+  env time -f %M -o peak "$PROGRAM" "$@" > /dev/null && cat peak
+}
+
+expect_no_growth() {
+  if [ "$3" -gt $(($2 + allowed_growth_kb)) ]; then
+    echo "$1: memory grew from $2 KB to $3 KB"
+    exit 1
+  fi
+}
+
+check() {
+  trace $few_rounds "$2" > short
+  trace $many_rounds "$2" > long
+
+  short_kb=$(peak_kb short)
+  long_kb=$(peak_kb long)
+  expect_no_growth "$1, from a file to a table" "$short_kb" "$long_kb"
+
+  short_kb=$(cat short | peak_kb --format json)
+  long_kb=$(cat long | peak_kb --format json)
+  expect_no_growth "$1, from a pipe to JSON" "$short_kb" "$long_kb"
+}
+
+check "one endless summary" "enter f,enter g,irq x,iret x,exit g,exit f"
+check "one endless window" "enter f,switch b,miss a,switch a,exit f"
+check "gaps and stray exits" "lost,exit f,enter f,exit g,irq x,irq x,iret y"
