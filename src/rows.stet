@@ -55,6 +55,12 @@ pub type Detail =
 
 pub data Row { track: TrackId, start: Ticks, end: Ticks, detail: Detail }
 
+// Puts a row out, and remembers it for the proofs.
+pub fn write(edit written: ProofOnly<List<Row>>, edit out: List<Row>, take row: Row) {
+  written = proof_only(written + [row])
+  out.push(row)
+}
+
 // The running time that this row accounts for, and no other row does.
 pub spec fn Row.own_ticks(self) -> Int {
   match @detail {
@@ -64,6 +70,8 @@ pub spec fn Row.own_ticks(self) -> Int {
     :miss | :gap(_) | :turn(_, _) => 0
   }
 }
+
+pub spec fn on_track(rows: [Row], id: TrackId) -> [Row] { rows.filter(row => row.track == id) }
 
 // Each row either comes after an earlier one, or is a call that holds the whole of it.
 pub spec fn nest_properly(rows: [Row]) -> Bool {

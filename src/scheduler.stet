@@ -1,8 +1,8 @@
 // Follows who has the processor, and hands each event and each tick to that one's track.
 import ./policy { Policy }
-import ./rows { Row, TrackId }
+import ./rows { Callee, Row, TrackId, nest_properly, on_track, write }
 import ./trace { Event, Ticks }
-import ./track { Track }
+import ./track { Frame, Track, has_row }
 
 // A task's time from one switch to the next.
 data Turn { task: TrackId, start: Ticks, ticks: Ticks = 0 }
@@ -13,6 +13,56 @@ pub type Scheduler {
   turn: Turn,
   interrupts: List<TrackId> = [],  // those being handled, with the innermost last
   tracks: Map<TrackId, Track> = Map(),
+
+  // Every turn and gap that has been put out.
+  cpu_rows: ProofOnly<List<Row>> = proof_only([]),
+}
+  claim @turn.task is :unknown | :task(_)
+  claim every id in @interrupts { id is :interrupt(_) }
+  claim every id, track in @tracks { track.id == id and id != :cpu }
+
+  // Turns and gaps follow one another.
+  claim nest_properly(@cpu_rows)
+  claim @since <= @turn.start <= @now
+  claim every row in @cpu_rows { row.end <= @turn.start }
+
+  // A late call stays late.
+  claim every method except [track] {
+    every id: TrackId { (old self).late_of(id).is_prefix_of(@late_of(id)) }
+  }
+
+spec fn Scheduler.late_of(self, id: TrackId) -> [Frame] {
+  if @tracks.get(id) is some(track) { track.late } else { [] }
+}
+
+pub spec fn Scheduler.rows_of(self, id: TrackId) -> [Row] {
+  if id == :cpu { return @cpu_rows }
+  if @tracks.get(id) is some(track) { track.written } else { [] }
+}
+
+// Says that `out` got just the rows that were added to the tracks, with each track's in order.
+pub spec fn puts_out(before: Scheduler, after: Scheduler, out_before: [Row], out: [Row]) -> Bool {
+  opaque
+  out_before.is_prefix_of(out) and every id: TrackId {
+    after.rows_of(id) == before.rows_of(id) + on_track(out[out_before.size..], id)
+  }
+}
+
+proof fn puts_out_in_turn(
+  first: Scheduler,
+  second: Scheduler,
+  third: Scheduler,
+  a: [Row],
+  b: [Row],
+  c: [Row],
+) {
+  about puts_out(first, second, a, b), puts_out(second, third, b, c)
+
+  require puts_out(first, second, a, b), puts_out(second, third, b, c)
+
+  claim puts_out(first, third, a, c)
+
+  prove c[a.size..] == b[a.size..] + c[b.size..]
 }
 
 pub fn Scheduler.new(start: Ticks) -> Scheduler {
@@ -21,6 +71,7 @@ pub fn Scheduler.new(start: Ticks) -> Scheduler {
 
 pub fn Scheduler.apply(edit self, event: Event, policy: Policy, edit out: List<Row>) {
   require event.at >= @now
+  claim puts_out(old self, self, old out, out)
 
   // The time since the last event goes to whoever was running, unless it's a gap.
   claim @now == event.at
@@ -36,8 +87,8 @@ pub fn Scheduler.apply(edit self, event: Event, policy: Policy, edit out: List<R
 
   if event.action is not :lost(_) { @run_until(event.at) }
   match event.action {
-    :enter(name) => @track(@running()).enter(:function(name), policy, edit out)
-    :exit(name) => @track(@running()).exit(:function(name), policy, edit out)
+    :enter(name) => @enter(@running(), :function(name), policy, edit out)
+    :exit(name) => @exit(@running(), :function(name), policy, edit out)
     :switch(task) => @switch_to(:task(task), edit out)
     :irq(name) => @begin_interrupt(:interrupt(name), policy, edit out)
     :iret(name) => @end_interrupt(:interrupt(name), policy, edit out)
@@ -49,12 +100,20 @@ pub fn Scheduler.apply(edit self, event: Event, policy: Policy, edit out: List<R
 // Ends the trace at its last event.
 pub fn Scheduler.finish(edit self, edit out: List<Row>) {
   claim @has_ticks_of(old self)
+  claim puts_out(old self, self, old out, out)
   claim every _, track in @tracks { track.written.sum(row => row.own_ticks()) == track.ticks }
+  claim every id: TrackId {
+    every frame in (old self).late_of(id) { has_row(@rows_of(id), frame) }
+  }
 
   @switch_to(:unknown, edit out)
   for _, edit track in @tracks {
+    invariant puts_out(old self, self, old out, out)
+
+    spec (before, out_before) = (self, out)
     track.wait_until(@now)
     track.finish(edit out)
+    prove puts_out(before, self, out_before, out)
   }
 }
 
@@ -65,6 +124,10 @@ spec fn Scheduler.has_ticks_of(self, other: Scheduler) -> Bool {
 }
 
 fn Scheduler.running(self) -> TrackId { @interrupts.last() else @turn.task }
+
+fn Scheduler.is_handling(self, id: TrackId) -> Bool {
+  @tracks.get(id) is some(track) and track.is_in(:handler)
+}
 
 // Returns the track, with its clock brought up to now.
 fn Scheduler.track(edit self, id: TrackId) -> edit Track {
@@ -83,14 +146,32 @@ fn Scheduler.run_until(edit self, at: Ticks) {
   @now = at
 }
 
-fn Scheduler.switch_to(edit self, task: TrackId, edit out: List<Row>) {
+fn Scheduler.enter(edit self, id: TrackId, callee: Callee, policy: Policy, edit out: List<Row>) {
+  proved require id != :cpu
   claim @has_ticks_of(old self)
+  claim puts_out(old self, self, old out, out)
+
+  @track(id).enter(callee, policy, edit out)
+}
+
+fn Scheduler.exit(edit self, id: TrackId, callee: Callee, policy: Policy, edit out: List<Row>) {
+  proved require id != :cpu
+  claim @has_ticks_of(old self)
+  claim puts_out(old self, self, old out, out)
+
+  @track(id).exit(callee, policy, edit out)
+}
+
+fn Scheduler.switch_to(edit self, task: TrackId, edit out: List<Row>) {
+  proved require task is :unknown | :task(_)
+  claim @has_ticks_of(old self)
+  claim puts_out(old self, self, old out, out)
 
   // The unknown task's calls go on under its real name, where they can't be matched up.
   if @tracks.has(:unknown) { @track(:unknown).cut_off(edit out) }
 
   if @turn.task != :unknown or @turn.start < @now {
-    out.push(Row {
+    write(edit @cpu_rows, edit out, Row {
       track: :cpu,
       start: @turn.start,
       end: @now,
@@ -104,31 +185,45 @@ fn Scheduler.switch_to(edit self, task: TrackId, edit out: List<Row>) {
 }
 
 fn Scheduler.begin_interrupt(edit self, id: TrackId, policy: Policy, edit out: List<Row>) {
+  proved require id is :interrupt(_)
   claim @has_ticks_of(old self)
+  claim puts_out(old self, self, old out, out)
 
   // An interrupt can't interrupt itself, so its last return must be missing from the trace.
-  while @track(id).is_in(:handler) { @abandon_interrupt(edit out) }
+  while @is_handling(id) {
+    invariant puts_out(old self, self, old out, out)
 
-  @track(id).enter(:handler, policy, edit out)
+    @abandon_interrupt(edit out)
+  }
+
+  @enter(id, :handler, policy, edit out)
   @interrupts.push(id)
 }
 
 fn Scheduler.end_interrupt(edit self, id: TrackId, policy: Policy, edit out: List<Row>) {
+  proved require id is :interrupt(_)
   claim @has_ticks_of(old self)
+  claim puts_out(old self, self, old out, out)
 
-  if not @track(id).is_in(:handler) {
+  if not @is_handling(id) {
     @track(id).mark_stray_exit(:handler, edit out)
     return
   }
 
-  while @running() != id { @abandon_interrupt(edit out) }
-  @track(id).exit(:handler, policy, edit out)
+  while @running() != id {
+    invariant puts_out(old self, self, old out, out)
+
+    @abandon_interrupt(edit out)
+  }
+
+  @exit(id, :handler, policy, edit out)
   @interrupts.pop()
 }
 
 // Ends the innermost interrupt, whose return the trace doesn't show.
 fn Scheduler.abandon_interrupt(edit self, edit out: List<Row>) {
   claim @has_ticks_of(old self)
+  claim puts_out(old self, self, old out, out)
 
   id = @interrupts.pop() else panic("a track is in its handler only while it's in `interrupts`")
   @track(id).cut_off(edit out)
@@ -136,18 +231,26 @@ fn Scheduler.abandon_interrupt(edit self, edit out: List<Row>) {
 
 // Nothing is known of the time since the last event, or of who is running after it.
 fn Scheduler.skip_gap(edit self, end: Ticks, lost: Int?, edit out: List<Row>) {
+  proved require end >= @now
   claim @has_ticks_of(old self)
+  claim puts_out(old self, self, old out, out)
 
   @switch_to(:unknown, edit out)
   for _, edit track in @tracks {
+    invariant puts_out(old self, self, old out, out)
+
+    spec (before, out_before) = (self, out)
     track.wait_until(@now)
     track.skip_gap(end, edit out)
+    prove puts_out(before, self, out_before, out)
   }
 
-  out.push(Row { track: :cpu, start: @now, end, detail: :gap(lost) })
+  spec (before, out_before) = (self, out)
+  write(edit @cpu_rows, edit out, Row { track: :cpu, start: @now, end, detail: :gap(lost) })
 
   @now = end
   @since = end
   @turn.start = end
   @interrupts.clear()
+  prove puts_out(before, self, out_before, out)
 }

@@ -4,11 +4,11 @@
 // the caller may turn out to be brief too. Once something inside a call has a row, that call is
 // kept, so all the waiting runs are written first. That puts the rows in order of their ends.
 import ./policy { Policy }
-import ./rows { Call, Callee, Cut, Row, Summary, TrackId, nest_properly }
+import ./rows { Call, Callee, Cut, Row, Summary, TrackId, nest_properly, write }
 import ./trace { Ticks }
 
 // A call that hasn't ended yet.
-data Frame {
+pub data Frame {
   callee: Callee,
   start: Ticks,
   ticks_at_start: Ticks,  // the track's `ticks` when it began
@@ -58,7 +58,7 @@ pub type Track {
   pub readonly written: ProofOnly<List<Row>> = proof_only([]),
 
   // Every call that was open when this task missed a deadline.
-  late: ProofOnly<List<Frame>> = proof_only([]),
+  pub readonly late: ProofOnly<List<Frame>> = proof_only([]),
 }
   // No tick is lost or counted twice: each is in one row, or is waiting for one.
   claim @ticks
@@ -109,7 +109,7 @@ pub type Track {
     }
   }
 
-spec fn has_row(rows: [Row], frame: Frame) -> Bool {
+pub spec fn has_row(rows: [Row], frame: Frame) -> Bool {
   any row in rows {
     row.detail is :call(call) and call.callee == frame.callee and row.start == frame.start
   }
@@ -119,11 +119,6 @@ spec fn has_row(rows: [Row], frame: Frame) -> Bool {
 spec fn puts_out(before: Track, after: Track, out_before: [Row], out: [Row]) -> Bool {
   before.written.is_prefix_of(after.written)
     and out == out_before + after.written[before.written.size..]
-}
-
-fn write(edit written: ProofOnly<List<Row>>, edit out: List<Row>, take row: Row) {
-  written = proof_only(written + [row])
-  out.push(row)
 }
 
 pub fn Track.new(id: TrackId, since: Ticks) -> Track {
