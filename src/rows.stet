@@ -61,6 +61,11 @@ pub fn write(edit written: ProofOnly<List<Row>>, edit out: List<Row>, take row: 
   out.push(row)
 }
 
+// Says that `out` got just the rows that were added to a history of rows.
+pub spec fn puts_out(before: [Row], after: [Row], out_before: [Row], out: [Row]) -> Bool {
+  before.is_prefix_of(after) and out == out_before + after[before.size..]
+}
+
 // The running time that this row accounts for, and no other row does.
 pub spec fn Row.own_ticks(self) -> Int {
   match @detail {

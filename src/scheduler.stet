@@ -14,6 +14,9 @@ pub type Scheduler {
   interrupts: List<TrackId> = [],  // those being handled, with the innermost last
   tracks: Map<TrackId, Track> = Map(),
 
+  // Every event so far.
+  pub readonly applied: ProofOnly<List<Event>> = proof_only([]),
+
   // Every turn and gap that has been put out.
   cpu_rows: ProofOnly<List<Row>> = proof_only([]),
 }
@@ -71,6 +74,7 @@ pub fn Scheduler.new(start: Ticks) -> Scheduler {
 
 pub fn Scheduler.apply(edit self, event: Event, policy: Policy, edit out: List<Row>) {
   require event.at >= @now
+  claim @applied == old @applied + [event]
   claim puts_out(old self, self, old out, out)
 
   // The time since the last event goes to whoever was running, unless it's a gap.
@@ -85,6 +89,7 @@ pub fn Scheduler.apply(edit self, event: Event, policy: Policy, edit out: List<R
     @tracks.get(:task(task)) is some(track) and track.is_all_late()
   }
 
+  @applied = proof_only(@applied + [event])
   if event.action is not :lost(_) { @run_until(event.at) }
   match event.action {
     :enter(name) => @enter(@running(), :function(name), policy, edit out)

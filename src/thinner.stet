@@ -2,36 +2,57 @@
 //
 // Each event waits in a rolling buffer until the trace is more than `before` ticks past it. So by
 // the time it's judged, every missed deadline that it could lead up to has been seen.
+import ./judge { Judge }
 import ./policy { Limits, Policy }
 import ./rows { Row }
-import ./scheduler { Scheduler }
+import ./rules
 import ./trace { Event }
 
-pub type Thinner {
-  policy: Policy,
-  waiting: Deque<Event> = Deque(),
-  scheduler: Scheduler? = none,  // it starts at the first event
+pub type Thinner { policy: Policy, waiting: Deque<Event> = Deque(), judge: Judge = Judge() }
+
+// The events that have been judged, followed by those that are waiting.
+pub spec fn Thinner.events(self) -> [Event] { @judge.events() + @waiting.items() }
+
+// Every row that has been put out.
+pub spec fn Thinner.written(self) -> [Row] { @judge.written }
+
+pub fn Thinner.new(limits: Limits) -> Thinner {
+  claim result.events().is_empty() and result.written().is_empty()
+
+  Thinner { policy: Policy { limits } }
 }
 
-pub fn Thinner.new(limits: Limits) -> Thinner { Thinner { policy: Policy { limits } } }
-
 pub fn Thinner.add(edit self, event: Event, edit out: List<Row>) {
+  // The buffer hands on every event, once and in order.
+  claim @events() == (old self).events() + [event]
+  claim rows.puts_out((old self).written(), @written(), old out, out)
+
   // This comes first, since the events that it releases are too early for this one's window.
   while @waiting.first() is some(oldest) and event.at - oldest.at > @policy.limits.before {
-    @release_oldest(edit out)
+    invariant @events() == (old self).events()
+    invariant rows.puts_out((old self).written(), @written(), old out, out)
+
+    _ = @waiting.pop_front()
+    @judge.apply(oldest, @policy, edit out)
   }
 
   if event.action is :miss(_) { @policy.last_miss = event.at }
   @waiting.push_back(event)
 }
 
-pub fn Thinner.finish(edit self, edit out: List<Row>) {
-  while not @waiting.is_empty() { @release_oldest(edit out) }
-  if edit @scheduler is some(scheduler) { scheduler.finish(edit out) }
-}
+// Ends the trace. The claims are the rules in NOTES.md, for all the events and all the rows.
+pub fn Thinner.finish(take self, edit out: List<Row>) {
+  claim (old out).is_prefix_of(out) and rules.all_hold(@events(), @written() + out[old out.size..])
 
-fn Thinner.release_oldest(edit self, edit out: List<Row>) {
-  event = @waiting.pop_front() else panic("an event is waiting")
-  if @scheduler is none { @scheduler = Scheduler(event.at) }
-  if edit @scheduler is some(scheduler) { scheduler.apply(event, @policy, edit out) }
+  spec (events, written) = (@events(), @written())
+  var Thinner { policy, waiting, judge } = take self
+  while waiting.pop_front() is some(event) {
+    invariant judge.events() + waiting.items() == events
+    invariant rows.puts_out(written, judge.written, old out, out)
+
+    judge.apply(event, policy, edit out)
+  }
+
+  prove judge.events() == events
+  judge.finish(edit out)
 }

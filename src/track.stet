@@ -117,8 +117,7 @@ pub spec fn has_row(rows: [Row], frame: Frame) -> Bool {
 
 // Says that `out` got just the rows that were added to `written`.
 spec fn puts_out(before: Track, after: Track, out_before: [Row], out: [Row]) -> Bool {
-  before.written.is_prefix_of(after.written)
-    and out == out_before + after.written[before.written.size..]
+  rows.puts_out(before.written, after.written, out_before, out)
 }
 
 pub fn Track.new(id: TrackId, since: Ticks) -> Track {

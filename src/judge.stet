@@ -1,0 +1,41 @@
+// Takes the events that leave the rolling buffer. Its claims say how the scheduler stands to all
+// the events and rows so far, which only holds between one event and the next.
+import ./policy { Policy }
+import ./rows { Row, on_track }
+import ./rules
+import ./scheduler { Scheduler }
+import ./trace { Event }
+
+pub type Judge {
+  scheduler: Scheduler? = none,  // it starts at the first event
+
+  // Every row that has been put out.
+  pub readonly written: ProofOnly<List<Row>> = proof_only([]),
+}
+  claim if @scheduler is none { @written.is_empty() }
+  claim if @scheduler is some(started) {
+    every id: rows.TrackId { on_track(@written, id) == started.rows_of(id) }
+  }
+
+pub spec fn Judge.events(self) -> [Event] {
+  if @scheduler is some(started) { started.applied } else { [] }
+}
+
+pub fn Judge.new() -> Judge { Judge {} }
+
+pub fn Judge.apply(edit self, event: Event, policy: Policy, edit out: List<Row>) {
+  claim @events() == (old self).events() + [event]
+  claim rows.puts_out(old @written, @written, old out, out)
+
+  spec first_new = out.size
+  if @scheduler is none { @scheduler = Scheduler(event.at) }
+  if edit @scheduler is some(started) { started.apply(event, policy, edit out) }
+  @written = proof_only(@written + out[first_new..])
+}
+
+pub fn Judge.finish(take self, edit out: List<Row>) {
+  claim (old out).is_prefix_of(out) and rules.all_hold(@events(), @written + out[old out.size..])
+
+  var started = take @scheduler else return
+  started.finish(edit out)
+}
