@@ -3,6 +3,7 @@
 // A call is judged when it exits. A brief one joins its caller's run, and the runs wait here, as
 // the caller may turn out to be brief too. Once something inside a call has a row, that call is
 // kept, so all the waiting runs are written first. That puts the rows in order of their ends.
+import ./activity { Activity, running_ticks }
 import ./policy { Policy }
 import ./rows { Call, Callee, Cut, Row, Summary, TrackId, nest_properly, write }
 import ./trace { Ticks }
@@ -59,7 +60,18 @@ pub type Track {
 
   // Every call that was open when this task missed a deadline.
   pub readonly late: ProofOnly<List<Frame>> = proof_only([]),
+
+  // All that this track has done, unthinned.
+  pub readonly activity: ProofOnly<Activity> = proof_only(Activity {}),
 }
+  claim @ticks == running_ticks(@activity.ran)
+  claim @open.size == @activity.open.size and every i, frame in @open {
+    frame.callee == @activity.open[i].callee and frame.start == @activity.open[i].start
+  }
+  claim every callee: Callee {
+    (@open_counts.get(callee) else 0) == @open.count(frame => frame.callee == callee)
+  }
+
   // No tick is lost or counted twice: each is in one row, or is waiting for one.
   claim @ticks
     == @written.sum(row => row.own_ticks())
@@ -120,6 +132,8 @@ spec fn puts_out(before: Track, after: Track, out_before: [Row], out: [Row]) -> 
   rows.puts_out(before.written, after.written, out_before, out)
 }
 
+pub spec fn Track.since(self) -> Int { @origin.at }
+
 pub fn Track.new(id: TrackId, since: Ticks) -> Track {
   Track { id, now: since, origin: Origin { at: since } }
 }
@@ -135,6 +149,7 @@ pub fn Track.wait_until(edit self, time: Ticks) {
 pub fn Track.run_until(edit self, time: Ticks) {
   require time >= @now
 
+  @activity = proof_only(@activity.run(@now, time))
   @ticks += time - @now
   @own += time - @now
   @now = time
@@ -142,6 +157,7 @@ pub fn Track.run_until(edit self, time: Ticks) {
 
 pub fn Track.enter(edit self, callee: Callee, policy: Policy, edit out: List<Row>) {
   claim puts_out(old self, self, old out, out)
+  claim @activity == (old @activity).enter(callee, @now)
 
   // A run ends at a window, even one in which this track made no calls.
   if @runs.last() is some(run) and policy.has_window_since(run.start) { @write_runs(edit out) }
@@ -151,6 +167,7 @@ pub fn Track.enter(edit self, callee: Callee, policy: Policy, edit out: List<Row
 fn Track.push_frame(edit self, callee: Callee) {
   @open.push(Frame { callee, start: @now, ticks_at_start: @ticks, caller_own: @own })
   @open_counts.increment(callee)
+  @activity = proof_only(@activity.enter(callee, @now))
   @own = 0
 }
 
@@ -158,14 +175,24 @@ pub spec fn Track.is_all_late(self) -> Bool {
   every frame in @open { @late.has(frame) }
 }
 
-pub fn Track.is_in(self, callee: Callee) -> Bool { (@open_counts.get(callee) else 0) > 0 }
+pub fn Track.is_in(self, callee: Callee) -> Bool {
+  claim result == @activity.is_in(callee)
+
+  (@open_counts.get(callee) else 0) > 0
+}
 
 pub fn Track.exit(edit self, callee: Callee, policy: Policy, edit out: List<Row>) {
   claim puts_out(old self, self, old out, out)
+  claim @activity == (old @activity).exit(callee, @since(), @now)
 
   if @is_in(callee) {
     // Calls inside it that haven't exited were left by a long jump or an exception.
-    while @open[@open.size - 1].callee != callee { @write_call(:end, edit out) }
+    while @open[@open.size - 1].callee != callee {
+      invariant @activity.unwind(callee, @now) == (old @activity).unwind(callee, @now)
+
+      @write_call(:end, edit out)
+    }
+
     if @can_fold(policy) { @fold_call() } else { @write_call(none, edit out) }
   } else if @open.is_empty() {
     @exit_earlier_call(callee, edit out)
@@ -178,6 +205,7 @@ pub fn Track.exit(edit self, callee: Callee, policy: Policy, edit out: List<Row>
 fn Track.exit_earlier_call(edit self, callee: Callee, edit out: List<Row>) {
   proved require @open.is_empty()
   claim puts_out(old self, self, old out, out)
+  claim @activity == (old @activity).exit_unentered(callee, @since(), @now)
 
   @write_runs(edit out)
   call = Call { callee, ticks: @ticks - @origin.ticks, own: @own - @origin.own, cut: :start }
@@ -189,11 +217,13 @@ fn Track.exit_earlier_call(edit self, callee: Callee, edit out: List<Row>) {
   })
 
   @own = @origin.own
+  @activity = proof_only(@activity.exit_unentered(callee, @origin.at, @now))
 }
 
 // Shows an exit whose entry went missing as a call of no length.
 pub fn Track.mark_stray_exit(edit self, callee: Callee, edit out: List<Row>) {
   claim puts_out(old self, self, old out, out)
+  claim @activity == (old @activity).exit_unentered(callee, @now, @now)
 
   @push_frame(callee)
   @write_call(:start, edit out)
@@ -212,14 +242,21 @@ pub fn Track.miss(edit self, edit out: List<Row>) {
 // Ends every open call, because the trace doesn't show the rest of it.
 pub fn Track.cut_off(edit self, edit out: List<Row>) {
   claim puts_out(old self, self, old out, out)
+  claim @activity == (old @activity).cut_off(@now)
 
-  while not @open.is_empty() { @write_call(:end, edit out) }
+  while not @open.is_empty() {
+    invariant @activity.cut_off(@now) == (old @activity).cut_off(@now)
+
+    @write_call(:end, edit out)
+  }
+
   @write_runs(edit out)
 }
 
 // Ends everything now, at the start of a gap, and begins again at its end.
 pub fn Track.skip_gap(edit self, end: Ticks, edit out: List<Row>) {
   claim puts_out(old self, self, old out, out)
+  claim @activity == (old @activity).cut_off(old @now)
 
   @cut_off(edit out)
   @wait_until(end)
@@ -228,6 +265,7 @@ pub fn Track.skip_gap(edit self, end: Ticks, edit out: List<Row>) {
 
 pub fn Track.finish(edit self, edit out: List<Row>) {
   claim puts_out(old self, self, old out, out)
+  claim @activity == (old @activity).cut_off(@now)
 
   // The track's rows add up to its running time, which the last of them gives.
   claim @written.sum(row => row.own_ticks()) == old @ticks
@@ -256,6 +294,7 @@ fn Track.can_fold(self, policy: Policy) -> Bool {
 // Ends the innermost call, and adds it, with all the calls that it made, to its caller's run.
 fn Track.fold_call(edit self) {
   proved require @open.size > @kept
+  claim @activity == (old @activity).end_innermost(@now, none)
 
   var ticks = @own, nested = 0
   if pop_run(edit @runs, @open.size) is some(inner) {
@@ -266,6 +305,7 @@ fn Track.fold_call(edit self) {
   frame = @open.pop() else panic("a call is open")
   @open_counts[frame.callee] -= 1
   @own = frame.caller_own
+  @activity = proof_only(@activity.end_innermost(@now, none))
 
   summary = Summary { callee: frame.callee, ticks, count: 1, nested }
   var run = Run { depth: @open.size, start: frame.start, end: @now, summary }
@@ -296,6 +336,7 @@ fn Track.write_runs(edit self, edit out: List<Row>) {
 // Ends the innermost call, and gives it a row of its own.
 fn Track.write_call(edit self, cut: Cut?, edit out: List<Row>) {
   claim puts_out(old self, self, old out, out)
+  claim @activity == (old @activity).end_innermost(@now, cut)
 
   @write_runs(edit out)
   frame = @open.pop() else panic("a call is open")
@@ -311,4 +352,5 @@ fn Track.write_call(edit self, cut: Cut?, edit out: List<Row>) {
   })
 
   @own = frame.caller_own
+  @activity = proof_only(@activity.end_innermost(@now, cut))
 }
