@@ -61,6 +61,10 @@ pub spec fn Activity.exit(self, callee: Callee, since: Int, at: Int) -> Activity
 // Ends the innermost call of `callee`, and cuts off the calls inside it.
 pub spec fn Activity.unwind(self, callee: Callee, at: Int) -> Activity {
   decreases @open.size
+  claim result.ran == @ran and result.open.is_prefix_of(@open)
+  claim if @is_in(callee) {
+    @open.get(result.open.size) is some(call) and call.callee == callee
+  }
 
   innermost = @open.last() else return self
   if innermost.callee == callee { return @end_innermost(at, none) }

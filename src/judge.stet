@@ -1,7 +1,8 @@
 // Takes the events that leave the rolling buffer. Its claims say how the scheduler stands to all
 // the events and rows so far, which only holds between one event and the next.
 import ./policy { Policy }
-import ./rows { Row, on_track }
+import ./replay { activity_after, processor_after, start_of }
+import ./rows { Row, TrackId, on_track }
 import ./rules
 import ./scheduler { Scheduler }
 import ./trace { Event }
@@ -14,8 +15,19 @@ pub type Judge {
 }
   claim if @scheduler is none { @written.is_empty() }
   claim if @scheduler is some(started) {
-    every id: rows.TrackId { on_track(@written, id) == started.rows_of(id) }
+    every id: TrackId { on_track(@written, id) == started.rows_of(id) }
   }
+
+  // The scheduler has followed the events.
+  claim if @scheduler is some(started) {
+    events = started.applied
+    not events.is_empty()
+      and started.processor() == processor_after(start_of(events), events)
+      and every id: TrackId {
+        started.activity_of(id) == activity_after(start_of(events), events, id)
+      }
+  }
+  claim if @scheduler is some(started) { started.has_right_handlers() }
 
 pub spec fn Judge.events(self) -> [Event] {
   if @scheduler is some(started) { started.applied } else { [] }

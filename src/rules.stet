@@ -1,8 +1,27 @@
 // The rules of NOTES.md, as statements about all of a trace's events and all the rows put out.
+import ./activity { running_ticks }
+import ./replay { unthinned }
 import ./rows { Row, TrackId, nest_properly, on_track }
 import ./trace { Event }
 
-pub spec fn all_hold(_events: [Event], written: [Row]) -> Bool { spans_nest(written) }
+pub spec fn all_hold(events: [Event], written: [Row]) -> Bool {
+  ticks_are_kept(events, written) and spans_nest(written)
+}
+
+// Rule 1.
+pub spec fn ticks_are_kept(events: [Event], written: [Row]) -> Bool {
+  every id: TrackId {
+    if id != :cpu {
+      add_up_to(on_track(written, id), running_ticks(unthinned(events, id).ran))
+    }
+  }
+}
+
+// A track's rows add up to its running time, which the last of them gives.
+pub spec fn add_up_to(track_rows: [Row], ticks: Int) -> Bool {
+  track_rows.sum(row => row.own_ticks()) == ticks
+    and if track_rows.last() is some(last) { last.detail is :total(total, _) and total == ticks }
+}
 
 // Rule 2.
 pub spec fn spans_nest(written: [Row]) -> Bool {

@@ -1,6 +1,9 @@
 // Follows who has the processor, and hands each event and each tick to that one's track.
+import ./activity { Activity, running_ticks }
 import ./policy { Policy }
+import ./replay { Processor }
 import ./rows { Callee, Row, TrackId, nest_properly, on_track, write }
+import ./rules
 import ./trace { Event, Ticks }
 import ./track { Frame, Track, has_row }
 
@@ -23,6 +26,10 @@ pub type Scheduler {
   claim @turn.task is :unknown | :task(_)
   claim every id in @interrupts { id is :interrupt(_) }
   claim every id, track in @tracks { track.id == id and id != :cpu }
+  claim every _, track in @tracks { track.since() == @since }
+  claim every j in 0..@interrupts.size {
+    every i in 0..j { @interrupts[i] != @interrupts[j] }
+  }
 
   // Turns and gaps follow one another.
   claim nest_properly(@cpu_rows)
@@ -36,6 +43,22 @@ pub type Scheduler {
 
 spec fn Scheduler.late_of(self, id: TrackId) -> [Frame] {
   if @tracks.get(id) is some(track) { track.late } else { [] }
+}
+
+pub spec fn Scheduler.processor(self) -> Processor {
+  Processor { now: @now, since: @since, task: @turn.task, interrupts: @interrupts }
+}
+
+pub spec fn Scheduler.activity_of(self, id: TrackId) -> Activity {
+  if @tracks.get(id) is some(track) { track.activity } else { Activity {} }
+}
+
+pub spec fn Scheduler.has_right_handlers(self) -> Bool {
+  every id: TrackId { replay.has_right_handler(@activity_of(id), id, @processor()) }
+}
+
+spec fn Scheduler.differs_only_on(self, other: Scheduler, changed: TrackId) -> Bool {
+  every id: TrackId { id == changed or @activity_of(id) == other.activity_of(id) }
 }
 
 pub spec fn Scheduler.rows_of(self, id: TrackId) -> [Row] {
@@ -74,8 +97,14 @@ pub fn Scheduler.new(start: Ticks) -> Scheduler {
 
 pub fn Scheduler.apply(edit self, event: Event, policy: Policy, edit out: List<Row>) {
   require event.at >= @now
+  proved require @has_right_handlers()
   claim @applied == old @applied + [event]
   claim puts_out(old self, self, old out, out)
+
+  claim @processor() == (old self).processor().after(event)
+  claim every id: TrackId {
+    @activity_of(id) == replay.step((old self).activity_of(id), id, (old self).processor(), event)
+  }
 
   // The time since the last event goes to whoever was running, unless it's a gap.
   claim @now == event.at
@@ -111,15 +140,38 @@ pub fn Scheduler.finish(edit self, edit out: List<Row>) {
     every frame in (old self).late_of(id) { has_row(@rows_of(id), frame) }
   }
 
+  claim every id: TrackId { @activity_of(id) == (old self).activity_of(id).cut_off(@now) }
+  claim every id: TrackId {
+    if id != :cpu {
+      rules.add_up_to(@rows_of(id), running_ticks(@activity_of(id).ran))
+    }
+  }
+
   @switch_to(:unknown, edit out)
+  spec switched = self
   for _, edit track in @tracks {
     invariant puts_out(old self, self, old out, out)
+    invariant every id: TrackId { @tracks.has(id) == switched.tracks.has(id) }
+    invariant every id, each_track in @tracks {
+      switched.tracks.get(id) is some(was)
+        and if _rest.has(id) {
+          identical(each_track, was)
+        } else {
+          each_track.activity == was.activity.cut_off(@now)
+            and each_track.late == was.late
+            and rules.add_up_to(each_track.written, each_track.ticks)
+        }
+    }
 
     spec (before, out_before) = (self, out)
     track.wait_until(@now)
     track.finish(edit out)
     prove puts_out(before, self, out_before, out)
   }
+
+  prove every _, track in @tracks { rules.add_up_to(track.written, track.ticks) }
+  prove every id, track in @tracks { track.activity == switched.activity_of(id).cut_off(@now) }
+  prove every id: TrackId { @activity_of(id) == switched.activity_of(id).cut_off(@now) }
 }
 
 spec fn Scheduler.ticks_of(self, id: TrackId) -> Int { @tracks.get(id)?.ticks else 0 }
@@ -131,6 +183,8 @@ spec fn Scheduler.has_ticks_of(self, other: Scheduler) -> Bool {
 fn Scheduler.running(self) -> TrackId { @interrupts.last() else @turn.task }
 
 fn Scheduler.is_handling(self, id: TrackId) -> Bool {
+  claim result == @activity_of(id).is_in(:handler)
+
   @tracks.get(id) is some(track) and track.is_in(:handler)
 }
 
@@ -143,6 +197,9 @@ fn Scheduler.track(edit self, id: TrackId) -> edit Track {
 }
 
 fn Scheduler.run_until(edit self, at: Ticks) {
+  claim @differs_only_on(old self, @running())
+  claim @activity_of(@running()) == (old self).activity_of(@running()).run(old @now, at)
+
   elapsed = at - @now
   if elapsed == 0 { return }
 
@@ -155,6 +212,8 @@ fn Scheduler.enter(edit self, id: TrackId, callee: Callee, policy: Policy, edit 
   proved require id != :cpu
   claim @has_ticks_of(old self)
   claim puts_out(old self, self, old out, out)
+  claim @differs_only_on(old self, id)
+  claim @activity_of(id) == (old self).activity_of(id).enter(callee, @now)
 
   @track(id).enter(callee, policy, edit out)
 }
@@ -163,6 +222,8 @@ fn Scheduler.exit(edit self, id: TrackId, callee: Callee, policy: Policy, edit o
   proved require id != :cpu
   claim @has_ticks_of(old self)
   claim puts_out(old self, self, old out, out)
+  claim @differs_only_on(old self, id)
+  claim @activity_of(id) == (old self).activity_of(id).exit(callee, @since, @now)
 
   @track(id).exit(callee, policy, edit out)
 }
@@ -171,6 +232,8 @@ fn Scheduler.switch_to(edit self, task: TrackId, edit out: List<Row>) {
   proved require task is :unknown | :task(_)
   claim @has_ticks_of(old self)
   claim puts_out(old self, self, old out, out)
+  claim @differs_only_on(old self, :unknown)
+  claim @activity_of(:unknown) == (old self).activity_of(:unknown).cut_off(@now)
 
   // The unknown task's calls go on under its real name, where they can't be matched up.
   if @tracks.has(:unknown) { @track(:unknown).cut_off(edit out) }
@@ -191,32 +254,50 @@ fn Scheduler.switch_to(edit self, task: TrackId, edit out: List<Row>) {
 
 fn Scheduler.begin_interrupt(edit self, id: TrackId, policy: Policy, edit out: List<Row>) {
   proved require id is :interrupt(_)
+  proved require @has_right_handlers()
   claim @has_ticks_of(old self)
   claim puts_out(old self, self, old out, out)
+  claim @interrupts == (old self).processor().outside(id) + [id]
+  claim every other: TrackId {
+    @activity_of(other)
+      == replay.after_irq((old self).activity_of(other), other, (old self).processor(), id)
+  }
 
   // An interrupt can't interrupt itself, so its last return must be missing from the trace.
   while @is_handling(id) {
     invariant puts_out(old self, self, old out, out)
+    invariant @has_abandoned(old self)
+    invariant @interrupts.size >= (old self).processor().level(id)
 
     @abandon_interrupt(edit out)
   }
 
+  prove not @interrupts.has(id)
   @enter(id, :handler, policy, edit out)
   @interrupts.push(id)
 }
 
 fn Scheduler.end_interrupt(edit self, id: TrackId, policy: Policy, edit out: List<Row>) {
   proved require id is :interrupt(_)
+  proved require @has_right_handlers()
   claim @has_ticks_of(old self)
   claim puts_out(old self, self, old out, out)
+  claim @interrupts == (old self).processor().outside(id)
+  claim every other: TrackId {
+    @activity_of(other)
+      == replay.after_iret((old self).activity_of(other), other, (old self).processor(), id)
+  }
 
   if not @is_handling(id) {
+    prove not @interrupts.has(id)
     @track(id).mark_stray_exit(:handler, edit out)
     return
   }
 
   while @running() != id {
     invariant puts_out(old self, self, old out, out)
+    invariant @has_abandoned(old self)
+    invariant @interrupts.size > (old self).processor().level(id)
 
     @abandon_interrupt(edit out)
   }
@@ -225,10 +306,23 @@ fn Scheduler.end_interrupt(edit self, id: TrackId, policy: Policy, edit out: Lis
   @interrupts.pop()
 }
 
+// Says that some of the innermost interrupts have been cut off, and that nothing else has happened.
+spec fn Scheduler.has_abandoned(self, before: Scheduler) -> Bool {
+  @interrupts.is_prefix_of(before.interrupts) and every id: TrackId {
+    is_abandoned = before.interrupts.has(id) and not @interrupts.has(id)
+    past = before.activity_of(id)
+    @activity_of(id) == if is_abandoned { past.cut_off(@now) } else { past }
+  }
+}
+
 // Ends the innermost interrupt, whose return the trace doesn't show.
 fn Scheduler.abandon_interrupt(edit self, edit out: List<Row>) {
   claim @has_ticks_of(old self)
   claim puts_out(old self, self, old out, out)
+  claim (old @interrupts).last() is some(innermost)
+    and @interrupts == (old @interrupts)[..old @interrupts.size - 1]
+    and @differs_only_on(old self, innermost)
+    and @activity_of(innermost) == (old self).activity_of(innermost).cut_off(@now)
 
   id = @interrupts.pop() else panic("a track is in its handler only while it's in `interrupts`")
   @track(id).cut_off(edit out)
@@ -239,10 +333,26 @@ fn Scheduler.skip_gap(edit self, end: Ticks, lost: Int?, edit out: List<Row>) {
   proved require end >= @now
   claim @has_ticks_of(old self)
   claim puts_out(old self, self, old out, out)
+  claim @processor() == Processor { now: end, since: end }
+  claim every id: TrackId {
+    @activity_of(id) == (old self).activity_of(id).cut_off(old @now)
+  }
 
   @switch_to(:unknown, edit out)
+  spec switched = self
   for _, edit track in @tracks {
     invariant puts_out(old self, self, old out, out)
+    invariant every id: TrackId { @tracks.has(id) == switched.tracks.has(id) }
+    invariant every id, each_track in @tracks {
+      switched.tracks.get(id) is some(was)
+        and if _rest.has(id) {
+          identical(each_track, was)
+        } else {
+          each_track.activity == was.activity.cut_off(@now)
+            and each_track.late == was.late
+            and each_track.since() == end
+        }
+    }
 
     spec (before, out_before) = (self, out)
     track.wait_until(@now)
