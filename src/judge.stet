@@ -1,7 +1,7 @@
 // Takes the events that leave the rolling buffer. Its claims say how the scheduler stands to all
 // the events and rows so far, which only holds between one event and the next.
 import ./policy { Policy }
-import ./replay { activity_after, processor_after, start_of }
+import ./replay { activity_after, gaps_in, processor_after, start_of }
 import ./rows { Row, TrackId, on_track }
 import ./rules
 import ./scheduler { Scheduler }
@@ -28,6 +28,7 @@ pub type Judge {
       }
   }
   claim if @scheduler is some(started) { started.has_right_handlers() }
+  claim if @scheduler is some(started) { started.gaps == gaps_in(started.applied) }
 
 pub spec fn Judge.events(self) -> [Event] {
   if @scheduler is some(started) { started.applied } else { [] }
@@ -48,6 +49,14 @@ pub fn Judge.apply(edit self, event: Event, policy: Policy, edit out: List<Row>)
 pub fn Judge.finish(take self, edit out: List<Row>) {
   claim (old out).is_prefix_of(out) and rules.all_hold(@events(), @written + out[old out.size..])
 
+  spec (events, earlier) = (@events(), @written)
   var started = take @scheduler else return
   started.finish(edit out)
+
+  spec written = earlier + out[old out.size..]
+  prove every id: TrackId { on_track(written, id) == started.rows_of(id) }
+  prove every id: TrackId { started.activity_of(id) == replay.unthinned(events, id) }
+  prove rules.ticks_are_kept(events, written)
+  prove rules.spans_nest(written)
+  prove rules.gaps_are_marked(events, written)
 }

@@ -1,8 +1,8 @@
 // What a trace's events mean: who runs, and which calls each one makes. Only proofs use this, so it
 // shares no code with the Scheduler.
 import ./activity { Activity }
-import ./rows { TrackId }
-import ./trace { Event }
+import ./rows { Row, TrackId }
+import ./trace { Event, Ticks }
 
 pub spec data Processor {
   now: Int,
@@ -36,17 +36,21 @@ pub spec fn Processor.after(self, event: Event) -> Processor {
 
 // What an event adds to the activity of the track `id`. `cpu` is as it was before the event.
 pub spec fn step(past: Activity, id: TrackId, cpu: Processor, event: Event) -> Activity {
-  is_running = id == cpu.running()
-  present = if is_running { past.run(cpu.now, event.at) } else { past }
-  later = Processor { ..cpu, now: event.at }
+  if event.action is :lost(_) { return act(past, id, cpu, event) }
+  present = if id == cpu.running() { past.run(cpu.now, event.at) } else { past }
+  act(present, id, Processor { ..cpu, now: event.at }, event)
+}
+
+// What an event adds, apart from the running time before it.
+pub spec fn act(past: Activity, id: TrackId, cpu: Processor, event: Event) -> Activity {
   match event.action {
-    :enter(name) if is_running => present.enter(:function(name), event.at)
-    :exit(name) if is_running => present.exit(:function(name), cpu.since, event.at)
-    :switch(_) if id == :unknown => present.cut_off(event.at)
-    :irq(name) => after_irq(present, id, later, :interrupt(name))
-    :iret(name) => after_iret(present, id, later, :interrupt(name))
+    :enter(name) if id == cpu.running() => past.enter(:function(name), cpu.now)
+    :exit(name) if id == cpu.running() => past.exit(:function(name), cpu.since, cpu.now)
+    :switch(_) if id == :unknown => past.cut_off(cpu.now)
+    :irq(name) => after_irq(past, id, cpu, :interrupt(name))
+    :iret(name) => after_iret(past, id, cpu, :interrupt(name))
     :lost(_) => past.cut_off(cpu.now)
-    else => present
+    else => past
   }
 }
 
@@ -74,6 +78,18 @@ pub spec fn activity_after(start: Int, events: [Event], id: TrackId) -> Activity
   last = events.last() else return Activity {}
   earlier = events[..events.size - 1]
   step(activity_after(start, earlier, id), id, processor_after(start, earlier), last)
+}
+
+// The row for the gap since the previous event, if this one says that events were lost.
+pub spec fn gap_before(event: Event, previous: Ticks) -> [Row] {
+  :lost(count) = event.action else return []
+  [Row { track: :cpu, start: previous, end: event.at, detail: :gap(count) }]
+}
+
+pub spec fn gaps_in(events: [Event]) -> [Row] {
+  last = events.last() else return []
+  earlier = events[..events.size - 1]
+  gaps_in(earlier) + gap_before(last, earlier.last()?.at else last.at)
 }
 
 pub spec fn start_of(events: [Event]) -> Int { events.first()?.at else 0 }

@@ -76,6 +76,15 @@ pub spec fn Row.own_ticks(self) -> Int {
   }
 }
 
+// No row reaches into a gap, other than the one that marks it.
+pub spec fn are_apart(rows: [Row], gaps: [Row]) -> Bool {
+  every row in rows {
+    every gap in gaps { row == gap or row.end <= gap.start or gap.end <= row.start }
+  }
+}
+
+pub spec fn gaps_among(rows: [Row]) -> [Row] { rows.filter(row => row.detail is :gap(_)) }
+
 pub spec fn on_track(rows: [Row], id: TrackId) -> [Row] { rows.filter(row => row.track == id) }
 
 // Each row either comes after an earlier one, or is a call that holds the whole of it.

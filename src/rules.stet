@@ -1,11 +1,11 @@
 // The rules of NOTES.md, as statements about all of a trace's events and all the rows put out.
 import ./activity { running_ticks }
-import ./replay { unthinned }
-import ./rows { Row, TrackId, nest_properly, on_track }
+import ./replay { gaps_in, unthinned }
+import ./rows { Row, TrackId, are_apart, gaps_among, nest_properly, on_track }
 import ./trace { Event }
 
 pub spec fn all_hold(events: [Event], written: [Row]) -> Bool {
-  ticks_are_kept(events, written) and spans_nest(written)
+  ticks_are_kept(events, written) and spans_nest(written) and gaps_are_marked(events, written)
 }
 
 // Rule 1.
@@ -26,4 +26,10 @@ pub spec fn add_up_to(track_rows: [Row], ticks: Int) -> Bool {
 // Rule 2.
 pub spec fn spans_nest(written: [Row]) -> Bool {
   every id: TrackId { nest_properly(on_track(written, id)) }
+}
+
+// Rule 6.
+pub spec fn gaps_are_marked(events: [Event], written: [Row]) -> Bool {
+  gaps_among(on_track(written, :cpu)) == gaps_in(events)
+    and every id: TrackId { are_apart(on_track(written, id), gaps_in(events)) }
 }

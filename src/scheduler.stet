@@ -1,8 +1,9 @@
 // Follows who has the processor, and hands each event and each tick to that one's track.
 import ./activity { Activity, running_ticks }
+import ./all_tracks { Tracks }
 import ./policy { Policy }
 import ./replay { Processor }
-import ./rows { Callee, Row, TrackId, nest_properly, on_track, write }
+import ./rows { Callee, Row, TrackId, are_apart, gaps_among, nest_properly, on_track, write }
 import ./rules
 import ./trace { Event, Ticks }
 import ./track { Frame, Track, has_row }
@@ -15,13 +16,14 @@ pub type Scheduler {
   since: Ticks,  // the start of the trace, or the end of the last gap
   turn: Turn,
   interrupts: List<TrackId> = [],  // those being handled, with the innermost last
-  tracks: Map<TrackId, Track> = Map(),
+  tracks: Tracks = Map(),
 
   // Every event so far.
   pub readonly applied: ProofOnly<List<Event>> = proof_only([]),
 
   // Every turn and gap that has been put out.
   cpu_rows: ProofOnly<List<Row>> = proof_only([]),
+  pub readonly gaps: ProofOnly<List<Row>> = proof_only([]),
 }
   claim @turn.task is :unknown | :task(_)
   claim every id in @interrupts { id is :interrupt(_) }
@@ -35,6 +37,11 @@ pub type Scheduler {
   claim nest_properly(@cpu_rows)
   claim @since <= @turn.start <= @now
   claim every row in @cpu_rows { row.end <= @turn.start }
+
+  // Every track knows of every gap.
+  claim @gaps == gaps_among(@cpu_rows) and are_apart(@cpu_rows, @gaps)
+  claim every gap in @gaps { gap.end <= @since }
+  claim every _, track in @tracks { track.gaps == @gaps }
 
   // A late call stays late.
   claim every method except [track] {
@@ -62,8 +69,7 @@ spec fn Scheduler.differs_only_on(self, other: Scheduler, changed: TrackId) -> B
 }
 
 pub spec fn Scheduler.rows_of(self, id: TrackId) -> [Row] {
-  if id == :cpu { return @cpu_rows }
-  if @tracks.get(id) is some(track) { track.written } else { [] }
+  if id == :cpu { @cpu_rows } else { all_tracks.rows_of(@tracks, id) }
 }
 
 // Says that `out` got just the rows that were added to the tracks, with each track's in order.
@@ -102,6 +108,7 @@ pub fn Scheduler.apply(edit self, event: Event, policy: Policy, edit out: List<R
   claim puts_out(old self, self, old out, out)
 
   claim @processor() == (old self).processor().after(event)
+  claim @gaps == old @gaps + replay.gap_before(event, old @now)
   claim every id: TrackId {
     @activity_of(id) == replay.step((old self).activity_of(id), id, (old self).processor(), event)
   }
@@ -120,13 +127,33 @@ pub fn Scheduler.apply(edit self, event: Event, policy: Policy, edit out: List<R
 
   @applied = proof_only(@applied + [event])
   if event.action is not :lost(_) { @run_until(event.at) }
+  prove puts_out(old self, self, old out, out)
+  @act(event, policy, edit out)
+}
+
+// Does what an event says, once any running time before it has been counted.
+fn Scheduler.act(edit self, event: Event, policy: Policy, edit out: List<Row>) {
+  proved require @has_right_handlers()
+  proved require if event.action is :lost(_) { @now <= event.at } else { @now == event.at }
+  claim @has_ticks_of(old self)
+  claim puts_out(old self, self, old out, out)
+  claim @processor() == (old self).processor().after(event)
+  claim @gaps == old @gaps + replay.gap_before(event, old @now)
+  claim every id: TrackId {
+    @activity_of(id) == replay.act((old self).activity_of(id), id, (old self).processor(), event)
+  }
+
+  claim if event.action is :miss(task) {
+    @tracks.get(:task(task)) is some(track) and track.is_all_late()
+  }
+
   match event.action {
     :enter(name) => @enter(@running(), :function(name), policy, edit out)
     :exit(name) => @exit(@running(), :function(name), policy, edit out)
     :switch(task) => @switch_to(:task(task), edit out)
     :irq(name) => @begin_interrupt(:interrupt(name), policy, edit out)
     :iret(name) => @end_interrupt(:interrupt(name), policy, edit out)
-    :miss(task) => @track(:task(task)).miss(edit out)
+    :miss(task) => @miss(:task(task), edit out)
     :lost(count) => @skip_gap(event.at, count, edit out)
   }
 }
@@ -148,30 +175,10 @@ pub fn Scheduler.finish(edit self, edit out: List<Row>) {
   }
 
   @switch_to(:unknown, edit out)
-  spec switched = self
-  for _, edit track in @tracks {
-    invariant puts_out(old self, self, old out, out)
-    invariant every id: TrackId { @tracks.has(id) == switched.tracks.has(id) }
-    invariant every id, each_track in @tracks {
-      switched.tracks.get(id) is some(was)
-        and if _rest.has(id) {
-          identical(each_track, was)
-        } else {
-          each_track.activity == was.activity.cut_off(@now)
-            and each_track.late == was.late
-            and rules.add_up_to(each_track.written, each_track.ticks)
-        }
-    }
-
-    spec (before, out_before) = (self, out)
-    track.wait_until(@now)
-    track.finish(edit out)
-    prove puts_out(before, self, out_before, out)
-  }
-
-  prove every _, track in @tracks { rules.add_up_to(track.written, track.ticks) }
-  prove every id, track in @tracks { track.activity == switched.activity_of(id).cut_off(@now) }
-  prove every id: TrackId { @activity_of(id) == switched.activity_of(id).cut_off(@now) }
+  spec (before, out_before) = (self, out)
+  all_tracks.finish(edit @tracks, @now, edit out)
+  prove puts_out(before, self, out_before, out)
+  prove every id: TrackId { @activity_of(id) == before.activity_of(id).cut_off(old @now) }
 }
 
 spec fn Scheduler.ticks_of(self, id: TrackId) -> Int { @tracks.get(id)?.ticks else 0 }
@@ -190,8 +197,8 @@ fn Scheduler.is_handling(self, id: TrackId) -> Bool {
 
 // Returns the track, with its clock brought up to now.
 fn Scheduler.track(edit self, id: TrackId) -> edit Track {
-  (since, now) = (@since, @now)
-  edit track = @tracks.get_or_insert_by(id, () => Track(id, since))
+  (since, now, gaps) = (@since, @now, @gaps)
+  edit track = @tracks.get_or_insert_by(id, () => Track(id, since, gaps))
   track.wait_until(now)
   track
 }
@@ -199,6 +206,11 @@ fn Scheduler.track(edit self, id: TrackId) -> edit Track {
 fn Scheduler.run_until(edit self, at: Ticks) {
   claim @differs_only_on(old self, @running())
   claim @activity_of(@running()) == (old self).activity_of(@running()).run(old @now, at)
+  claim @now == at
+  claim every id: TrackId { @rows_of(id) == (old self).rows_of(id) }
+  claim every id: TrackId {
+    @ticks_of(id) == (old self).ticks_of(id) + if id == @running() { at - old @now } else { 0 }
+  }
 
   elapsed = at - @now
   if elapsed == 0 { return }
@@ -226,6 +238,16 @@ fn Scheduler.exit(edit self, id: TrackId, callee: Callee, policy: Policy, edit o
   claim @activity_of(id) == (old self).activity_of(id).exit(callee, @since, @now)
 
   @track(id).exit(callee, policy, edit out)
+}
+
+fn Scheduler.miss(edit self, id: TrackId, edit out: List<Row>) {
+  proved require id != :cpu
+  claim @has_ticks_of(old self)
+  claim puts_out(old self, self, old out, out)
+  claim every other: TrackId { @activity_of(other) == (old self).activity_of(other) }
+  claim @tracks.get(id) is some(track) and track.is_all_late()
+
+  @track(id).miss(edit out)
 }
 
 fn Scheduler.switch_to(edit self, task: TrackId, edit out: List<Row>) {
@@ -338,34 +360,19 @@ fn Scheduler.skip_gap(edit self, end: Ticks, lost: Int?, edit out: List<Row>) {
     @activity_of(id) == (old self).activity_of(id).cut_off(old @now)
   }
 
+  claim @gaps == old @gaps + [Row { track: :cpu, start: old @now, end, detail: :gap(lost) }]
+
   @switch_to(:unknown, edit out)
-  spec switched = self
-  for _, edit track in @tracks {
-    invariant puts_out(old self, self, old out, out)
-    invariant every id: TrackId { @tracks.has(id) == switched.tracks.has(id) }
-    invariant every id, each_track in @tracks {
-      switched.tracks.get(id) is some(was)
-        and if _rest.has(id) {
-          identical(each_track, was)
-        } else {
-          each_track.activity == was.activity.cut_off(@now)
-            and each_track.late == was.late
-            and each_track.since() == end
-        }
-    }
-
-    spec (before, out_before) = (self, out)
-    track.wait_until(@now)
-    track.skip_gap(end, edit out)
-    prove puts_out(before, self, out_before, out)
-  }
-
   spec (before, out_before) = (self, out)
-  write(edit @cpu_rows, edit out, Row { track: :cpu, start: @now, end, detail: :gap(lost) })
+  gap = Row { track: :cpu, start: @now, end, detail: :gap(lost) }
+  all_tracks.skip_gap(edit @tracks, gap, edit out)
+  write(edit @cpu_rows, edit out, gap)
+  @gaps = proof_only(@gaps + [gap])
 
   @now = end
   @since = end
   @turn.start = end
   @interrupts.clear()
   prove puts_out(before, self, out_before, out)
+  prove every id: TrackId { @activity_of(id) == before.activity_of(id).cut_off(old @now) }
 }

@@ -5,7 +5,7 @@
 // kept, so all the waiting runs are written first. That puts the rows in order of their ends.
 import ./activity { Activity, running_ticks }
 import ./policy { Policy }
-import ./rows { Call, Callee, Cut, Row, Summary, TrackId, nest_properly, write }
+import ./rows { Call, Callee, Cut, Row, Summary, TrackId, are_apart, nest_properly, write }
 import ./trace { Ticks }
 
 // A call that hasn't ended yet.
@@ -61,6 +61,9 @@ pub type Track {
   // Every call that was open when this task missed a deadline.
   pub readonly late: ProofOnly<List<Frame>> = proof_only([]),
 
+  // Every gap in the trace so far.
+  pub readonly gaps: ProofOnly<List<Row>>,
+
   // All that this track has done, unthinned.
   pub readonly activity: ProofOnly<Activity> = proof_only(Activity {}),
 }
@@ -85,6 +88,9 @@ pub type Track {
 
   claim nest_properly(@written)
   claim every row in @written { row.track == @id }
+
+  claim are_apart(@written, @gaps)
+  claim every gap in @gaps { gap.end <= @origin.at }
 
   // The rest say why the rows that are still to come will nest too. First, the open calls nest.
   claim @origin.at <= @now
@@ -134,8 +140,10 @@ spec fn puts_out(before: Track, after: Track, out_before: [Row], out: [Row]) -> 
 
 pub spec fn Track.since(self) -> Int { @origin.at }
 
-pub fn Track.new(id: TrackId, since: Ticks) -> Track {
-  Track { id, now: since, origin: Origin { at: since } }
+pub fn Track.new(id: TrackId, since: Ticks, gaps: ProofOnly<List<Row>>) -> Track {
+  proved require every gap in gaps { gap.end <= since }
+
+  Track { id, now: since, origin: Origin { at: since }, gaps }
 }
 
 // Passes time in which something else has the processor.
@@ -254,13 +262,16 @@ pub fn Track.cut_off(edit self, edit out: List<Row>) {
 }
 
 // Ends everything now, at the start of a gap, and begins again at its end.
-pub fn Track.skip_gap(edit self, end: Ticks, edit out: List<Row>) {
+pub fn Track.skip_gap(edit self, gap: Row, edit out: List<Row>) {
+  proved require gap.start == @now
+  claim @gaps == old @gaps + [gap] and @since() == gap.end
   claim puts_out(old self, self, old out, out)
   claim @activity == (old @activity).cut_off(old @now)
 
   @cut_off(edit out)
-  @wait_until(end)
-  @origin = Origin { at: end, ticks: @ticks, own: @own }
+  @wait_until(gap.end)
+  @origin = Origin { at: gap.end, ticks: @ticks, own: @own }
+  @gaps = proof_only(@gaps + [gap])
 }
 
 pub fn Track.finish(edit self, edit out: List<Row>) {
