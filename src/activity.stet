@@ -4,6 +4,8 @@ import ./rows { Callee, Cut }
 
 pub spec data Period { start: Int, end: Int }
 
+pub spec fn Period.touches(self, start: Int, end: Int) -> Bool { start <= @end and @start <= end }
+
 pub spec data OpenCall { callee: Callee, start: Int }
 
 pub spec data EndedCall {

@@ -1,4 +1,5 @@
 // The two things that happen to every track at once: a gap, and the end of the trace.
+import ./activity { Period }
 import ./rows { Row, TrackId, on_track }
 import ./rules
 import ./trace { Ticks }
@@ -17,7 +18,23 @@ pub spec fn puts_out(before: Tracks, after: Tracks, out_before: [Row], out: [Row
   }
 }
 
-proof fn puts_out_in_turn(
+// Says that one track has put out some rows, and that the others have put out none.
+spec fn one_puts_out(
+  id: TrackId,
+  before: Tracks,
+  after: Tracks,
+  out_before: [Row],
+  out: [Row],
+) -> Bool {
+  rows.puts_out(rows_of(before, id), rows_of(after, id), out_before, out)
+    and rows_of(after, id).all(row => row.track == id)
+    and every other: TrackId {
+      other == id or rows_of(after, other) == rows_of(before, other)
+    }
+}
+
+proof fn one_more(
+  id: TrackId,
   first: Tracks,
   second: Tracks,
   third: Tracks,
@@ -25,21 +42,29 @@ proof fn puts_out_in_turn(
   b: [Row],
   c: [Row],
 ) {
-  require puts_out(first, second, a, b), puts_out(second, third, b, c)
+  require puts_out(first, second, a, b), one_puts_out(id, second, third, b, c)
   claim puts_out(first, third, a, c)
 
-  prove c[a.size..] == b[a.size..] + c[b.size..]
+  added = rows_of(third, id)[rows_of(second, id).size..]
+  prove c[a.size..] == b[a.size..] + added
+  prove every other: TrackId {
+    on_track(added, other) == if other == id { added } else { [] }
+  }
 }
 
 pub spec fn is_cut_off(before: Track, after: Track, at: Int) -> Bool {
   after.id == before.id
     and after.late == before.late
     and after.activity == before.activity.cut_off(at)
+    and every window: Period {
+      if before.avoids(window) { after.avoids(window) }
+    }
 }
 
 pub spec fn has_skipped(before: Track, after: Track, gap: Row) -> Bool {
   is_cut_off(before, after, gap.start)
     and after.since() == gap.end
+    and after.now == gap.end
     and after.gaps == before.gaps + [gap]
 }
 
@@ -51,7 +76,7 @@ pub fn skip_gap(edit tracks: Tracks, gap: Row, edit out: List<Row>) {
     (old tracks).get(id) is some(was) and has_skipped(was, track, gap)
   }
 
-  for _, edit track in tracks {
+  for key, edit track in tracks {
     invariant puts_out(old tracks, tracks, old out, out)
     invariant every id: TrackId { tracks.has(id) == (old tracks).has(id) }
     invariant every id, each_track in tracks {
@@ -66,13 +91,14 @@ pub fn skip_gap(edit tracks: Tracks, gap: Row, edit out: List<Row>) {
     spec (before, out_before) = (tracks, out)
     track.wait_until(gap.start)
     track.skip_gap(gap, edit out)
-    proof puts_out_in_turn(old tracks, before, tracks, old out, out_before, out)
+    proof one_more(key, old tracks, before, tracks, old out, out_before, out)
   }
 }
 
 pub spec fn has_finished(before: Track, after: Track, at: Int) -> Bool {
   is_cut_off(before, after, at)
     and after.since() == before.since()
+    and after.now == at
     and after.gaps == before.gaps
     and rules.add_up_to(after.written, after.ticks)
 }
@@ -85,7 +111,7 @@ pub fn finish(edit tracks: Tracks, at: Ticks, edit out: List<Row>) {
     (old tracks).get(id) is some(was) and has_finished(was, track, at)
   }
 
-  for _, edit track in tracks {
+  for key, edit track in tracks {
     invariant puts_out(old tracks, tracks, old out, out)
     invariant every id: TrackId { tracks.has(id) == (old tracks).has(id) }
     invariant every id, each_track in tracks {
@@ -100,6 +126,6 @@ pub fn finish(edit tracks: Tracks, at: Ticks, edit out: List<Row>) {
     spec (before, out_before) = (tracks, out)
     track.wait_until(at)
     track.finish(edit out)
-    proof puts_out_in_turn(old tracks, before, tracks, old out, out_before, out)
+    proof one_more(key, old tracks, before, tracks, old out, out_before, out)
   }
 }

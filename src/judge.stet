@@ -1,6 +1,7 @@
 // Takes the events that leave the rolling buffer. Its claims say how the scheduler stands to all
 // the events and rows so far, which only holds between one event and the next.
-import ./policy { Policy }
+import ./activity { Period }
+import ./policy { Limits, Policy }
 import ./replay { activity_after, gaps_in, processor_after, start_of }
 import ./rows { Row, TrackId, on_track }
 import ./rules
@@ -34,11 +35,26 @@ pub spec fn Judge.events(self) -> [Event] {
   if @scheduler is some(started) { started.applied } else { [] }
 }
 
+pub spec fn Judge.avoids(self, window: Period) -> Bool {
+  claim if @is_before(window.start) { result }
+
+  if @scheduler is some(started) { started.avoids(window) }
+}
+
+pub spec fn Judge.is_before(self, time: Int) -> Bool {
+  if @scheduler is some(started) { started.processor().now < time }
+}
+
 pub fn Judge.new() -> Judge { Judge {} }
 
 pub fn Judge.apply(edit self, event: Event, policy: Policy, edit out: List<Row>) {
   claim @events() == (old self).events() + [event]
   claim rows.puts_out(old @written, @written, old out, out)
+  claim every window: Period {
+    if policy.covers(window) and (old self).avoids(window) { @avoids(window) }
+  }
+
+  claim @is_before(event.at + 1)
 
   spec first_new = out.size
   if @scheduler is none { @scheduler = Scheduler(event.at) }
@@ -46,8 +62,13 @@ pub fn Judge.apply(edit self, event: Event, policy: Policy, edit out: List<Row>)
   @written = proof_only(@written + out[first_new..])
 }
 
-pub fn Judge.finish(take self, edit out: List<Row>) {
-  claim (old out).is_prefix_of(out) and rules.all_hold(@events(), @written + out[old out.size..])
+pub fn Judge.finish(take self, limits: ProofOnly<Limits>, edit out: List<Row>) {
+  proved require every event in @events() {
+    if event.action is :miss(_) { @avoids(limits.window(event.at)) }
+  }
+
+  claim (old out).is_prefix_of(out)
+    and rules.all_hold(@events(), limits, @written + out[old out.size..])
 
   spec (events, earlier) = (@events(), @written)
   var started = take @scheduler else return
@@ -58,5 +79,6 @@ pub fn Judge.finish(take self, edit out: List<Row>) {
   prove every id: TrackId { started.activity_of(id) == replay.unthinned(events, id) }
   prove rules.ticks_are_kept(events, written)
   prove rules.spans_nest(written)
+  prove rules.windows_are_kept(events, limits, written)
   prove rules.gaps_are_marked(events, written)
 }

@@ -1,4 +1,5 @@
 // Decides which calls may be folded.
+import ./activity { Period }
 import ./trace { Ticks }
 
 // Each missed deadline has a window around it, in which nothing is folded.
@@ -6,6 +7,10 @@ pub data Limits {
   brief: Ticks,   // a call is brief if it runs for fewer ticks than this
   before: Ticks,  // how long before a miss its window opens
   after: Ticks,   // and how long after it the window closes
+}
+
+pub spec fn Limits.window(self, miss: Int) -> Period {
+  Period { start: miss - @before, end: miss + @after }
 }
 
 // What's known when an event is judged.
@@ -19,4 +24,9 @@ pub fn Policy.is_brief(self, ticks: Ticks) -> Bool { ticks < @limits.brief }
 // Says whether any window touches the time from `start` to the event that's being judged.
 pub fn Policy.has_window_since(self, start: Ticks) -> Bool {
   @last_miss is some(miss) and start - miss <= @limits.after
+}
+
+// Says that a window closes no later than the latest one, so `has_window_since` allows for it.
+pub spec fn Policy.covers(self, window: Period) -> Bool {
+  @last_miss is some(miss) and window.start <= window.end <= miss + @limits.after
 }

@@ -1,5 +1,5 @@
 // Follows who has the processor, and hands each event and each tick to that one's track.
-import ./activity { Activity, running_ticks }
+import ./activity { Activity, Period, running_ticks }
 import ./all_tracks { Tracks }
 import ./policy { Policy }
 import ./replay { Processor }
@@ -28,7 +28,7 @@ pub type Scheduler {
   claim @turn.task is :unknown | :task(_)
   claim every id in @interrupts { id is :interrupt(_) }
   claim every id, track in @tracks { track.id == id and id != :cpu }
-  claim every _, track in @tracks { track.since() == @since }
+  claim every _, track in @tracks { track.since() == @since and track.now <= @now }
   claim every j in 0..@interrupts.size {
     every i in 0..j { @interrupts[i] != @interrupts[j] }
   }
@@ -36,7 +36,9 @@ pub type Scheduler {
   // Turns and gaps follow one another.
   claim nest_properly(@cpu_rows)
   claim @since <= @turn.start <= @now
-  claim every row in @cpu_rows { row.end <= @turn.start }
+  claim every row in @cpu_rows {
+    row.end <= @turn.start and row.detail is :turn(_, _) | :gap(_)
+  }
 
   // Every track knows of every gap.
   claim @gaps == gaps_among(@cpu_rows) and are_apart(@cpu_rows, @gaps)
@@ -47,6 +49,21 @@ pub type Scheduler {
   claim every method except [track] {
     every id: TrackId { (old self).late_of(id).is_prefix_of(@late_of(id)) }
   }
+
+  // Nothing is folded in a window, except by the methods that ask the policy.
+  claim every method except [track, apply, act, enter, exit, begin_interrupt, end_interrupt] {
+    every window: Period {
+      if (old self).avoids(window) { @avoids(window) }
+    }
+  }
+
+pub spec fn Scheduler.avoids(self, window: Period) -> Bool {
+  opaque
+
+  claim if @now < window.start { result }
+
+  every _, track in @tracks { track.avoids(window) }
+}
 
 spec fn Scheduler.late_of(self, id: TrackId) -> [Frame] {
   if @tracks.get(id) is some(track) { track.late } else { [] }
@@ -106,6 +123,9 @@ pub fn Scheduler.apply(edit self, event: Event, policy: Policy, edit out: List<R
   proved require @has_right_handlers()
   claim @applied == old @applied + [event]
   claim puts_out(old self, self, old out, out)
+  claim every window: Period {
+    if policy.covers(window) and (old self).avoids(window) { @avoids(window) }
+  }
 
   claim @processor() == (old self).processor().after(event)
   claim @gaps == old @gaps + replay.gap_before(event, old @now)
@@ -141,6 +161,10 @@ fn Scheduler.act(edit self, event: Event, policy: Policy, edit out: List<Row>) {
   claim @gaps == old @gaps + replay.gap_before(event, old @now)
   claim every id: TrackId {
     @activity_of(id) == replay.act((old self).activity_of(id), id, (old self).processor(), event)
+  }
+
+  claim every window: Period {
+    if policy.covers(window) and (old self).avoids(window) { @avoids(window) }
   }
 
   claim if event.action is :miss(task) {
@@ -226,6 +250,9 @@ fn Scheduler.enter(edit self, id: TrackId, callee: Callee, policy: Policy, edit 
   claim puts_out(old self, self, old out, out)
   claim @differs_only_on(old self, id)
   claim @activity_of(id) == (old self).activity_of(id).enter(callee, @now)
+  claim every window: Period {
+    if policy.covers(window) and (old self).avoids(window) { @avoids(window) }
+  }
 
   @track(id).enter(callee, policy, edit out)
 }
@@ -236,6 +263,9 @@ fn Scheduler.exit(edit self, id: TrackId, callee: Callee, policy: Policy, edit o
   claim puts_out(old self, self, old out, out)
   claim @differs_only_on(old self, id)
   claim @activity_of(id) == (old self).activity_of(id).exit(callee, @since, @now)
+  claim every window: Period {
+    if policy.covers(window) and (old self).avoids(window) { @avoids(window) }
+  }
 
   @track(id).exit(callee, policy, edit out)
 }
@@ -285,6 +315,10 @@ fn Scheduler.begin_interrupt(edit self, id: TrackId, policy: Policy, edit out: L
       == replay.after_irq((old self).activity_of(other), other, (old self).processor(), id)
   }
 
+  claim every window: Period {
+    if policy.covers(window) and (old self).avoids(window) { @avoids(window) }
+  }
+
   // An interrupt can't interrupt itself, so its last return must be missing from the trace.
   while @is_handling(id) {
     invariant puts_out(old self, self, old out, out)
@@ -308,6 +342,10 @@ fn Scheduler.end_interrupt(edit self, id: TrackId, policy: Policy, edit out: Lis
   claim every other: TrackId {
     @activity_of(other)
       == replay.after_iret((old self).activity_of(other), other, (old self).processor(), id)
+  }
+
+  claim every window: Period {
+    if policy.covers(window) and (old self).avoids(window) { @avoids(window) }
   }
 
   if not @is_handling(id) {

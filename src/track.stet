@@ -3,9 +3,10 @@
 // A call is judged when it exits. A brief one joins its caller's run, and the runs wait here, as
 // the caller may turn out to be brief too. Once something inside a call has a row, that call is
 // kept, so all the waiting runs are written first. That puts the rows in order of their ends.
-import ./activity { Activity, running_ticks }
+import ./activity { Activity, Period, running_ticks }
 import ./policy { Policy }
 import ./rows { Call, Callee, Cut, Row, Summary, TrackId, are_apart, nest_properly, write }
+import ./rules
 import ./trace { Ticks }
 
 // A call that hasn't ended yet.
@@ -127,6 +128,28 @@ pub type Track {
     }
   }
 
+  // Only an entry or an exit can fold anything in a window, and those ask the policy.
+  claim every method except [enter, push_frame, exit, fold_call] {
+    every window: Period {
+      if (old self).avoids(window) { @avoids(window) }
+    }
+  }
+
+// Says that no summary touches a window, whether it's written or waiting.
+spec fn Track.has_folded_outside(self, window: Period) -> Bool {
+  rules.no_summary_touches(@written, window)
+    and every run in @runs { not window.touches(run.start, run.end) }
+}
+
+// Says too that no run would reach across the window if an open call joined it.
+pub spec fn Track.avoids(self, window: Period) -> Bool {
+  claim if @now < window.start { result }
+
+  @has_folded_outside(window) and every run in @runs {
+    if @open.get(run.depth) is some(next) { not window.touches(run.start, next.start) }
+  }
+}
+
 pub spec fn has_row(rows: [Row], frame: Frame) -> Bool {
   any row in rows {
     row.detail is :call(call) and call.callee == frame.callee and row.start == frame.start
@@ -166,6 +189,9 @@ pub fn Track.run_until(edit self, time: Ticks) {
 pub fn Track.enter(edit self, callee: Callee, policy: Policy, edit out: List<Row>) {
   claim puts_out(old self, self, old out, out)
   claim @activity == (old @activity).enter(callee, @now)
+  claim every window: Period {
+    if policy.covers(window) and (old self).avoids(window) { @avoids(window) }
+  }
 
   // A run ends at a window, even one in which this track made no calls.
   if @runs.last() is some(run) and policy.has_window_since(run.start) { @write_runs(edit out) }
@@ -192,6 +218,9 @@ pub fn Track.is_in(self, callee: Callee) -> Bool {
 pub fn Track.exit(edit self, callee: Callee, policy: Policy, edit out: List<Row>) {
   claim puts_out(old self, self, old out, out)
   claim @activity == (old @activity).exit(callee, @since(), @now)
+  claim every window: Period {
+    if policy.covers(window) and (old self).avoids(window) { @avoids(window) }
+  }
 
   if @is_in(callee) {
     // Calls inside it that haven't exited were left by a long jump or an exception.
@@ -306,6 +335,10 @@ fn Track.can_fold(self, policy: Policy) -> Bool {
 fn Track.fold_call(edit self) {
   proved require @open.size > @kept
   claim @activity == (old @activity).end_innermost(@now, none)
+  claim every window: Period {
+    is_past = window.start <= window.end < (old @open)[old @open.size - 1].start
+    if is_past and (old self).avoids(window) { @avoids(window) }
+  }
 
   var ticks = @own, nested = 0
   if pop_run(edit @runs, @open.size) is some(inner) {
@@ -332,6 +365,9 @@ fn pop_run(edit runs: List<Run>, depth: Size) -> Run? {
 fn Track.write_runs(edit self, edit out: List<Row>) {
   claim @runs.is_empty() and @kept == @open.size and @open == old @open
   claim puts_out(old self, self, old out, out)
+  claim every window: Period {
+    if (old self).has_folded_outside(window) { @avoids(window) }
+  }
 
   for i, run in @runs {
     invariant puts_out(old self, self, old out, out)
@@ -348,6 +384,9 @@ fn Track.write_runs(edit self, edit out: List<Row>) {
 fn Track.write_call(edit self, cut: Cut?, edit out: List<Row>) {
   claim puts_out(old self, self, old out, out)
   claim @activity == (old @activity).end_innermost(@now, cut)
+  claim every window: Period {
+    if (old self).has_folded_outside(window) { @avoids(window) }
+  }
 
   @write_runs(edit out)
   frame = @open.pop() else panic("a call is open")
