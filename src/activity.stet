@@ -12,6 +12,7 @@ pub spec data EndedCall {
   callee: Callee,
   start: Int,
   end: Int,
+  ticks: Int,  // how long its track had the processor in between
   depth: Int,  // how many open calls were around it
   cut: Cut?,
 }
@@ -23,6 +24,12 @@ pub spec data Activity {
 }
 
 pub spec fn running_ticks(ran: [Period]) -> Int { ran.sum(period => period.end - period.start) }
+
+pub spec fn ticks_since(ran: [Period], time: Int) -> Int {
+  claim if every period in ran { period.start <= period.end <= time } { result == 0 }
+
+  ran.sum(period => max(period.end, time) - max(period.start, time))
+}
 
 pub spec fn Activity.run(self, start: Int, end: Int) -> Activity {
   if start < end { Activity { ..self, ran: @ran + [Period { start, end }] } } else { self }
@@ -39,7 +46,15 @@ pub spec fn Activity.enter(self, callee: Callee, at: Int) -> Activity {
 pub spec fn Activity.end_innermost(self, at: Int, cut: Cut?) -> Activity {
   innermost = @open.last() else return self
   depth = @open.size - 1
-  call = EndedCall { callee: innermost.callee, start: innermost.start, end: at, depth, cut }
+  call = EndedCall {
+    callee: innermost.callee,
+    start: innermost.start,
+    end: at,
+    ticks: ticks_since(@ran, innermost.start),
+    depth,
+    cut,
+  }
+
   Activity { ..self, open: @open[..depth], ended: @ended + [call] }
 }
 

@@ -101,6 +101,7 @@ pub spec fn has_finished(before: Track, after: Track, at: Int) -> Bool {
     and after.now == at
     and after.gaps == before.gaps
     and rules.add_up_to(after.written, after.ticks)
+    and rules.account_for(after.written, after.activity.ended)
 }
 
 pub fn finish(edit tracks: Tracks, at: Ticks, edit out: List<Row>) {

@@ -80,5 +80,6 @@ pub fn Judge.finish(take self, limits: ProofOnly<Limits>, edit out: List<Row>) {
   prove rules.ticks_are_kept(events, written)
   prove rules.spans_nest(written)
   prove rules.windows_are_kept(events, limits, written)
+  prove rules.calls_are_counted(events, written)
   prove rules.gaps_are_marked(events, written)
 }

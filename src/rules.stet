@@ -1,14 +1,15 @@
 // The rules of NOTES.md, as statements about all of a trace's events and all the rows put out.
-import ./activity { Period, running_ticks }
+import ./activity { EndedCall, Period, running_ticks }
 import ./policy { Limits }
 import ./replay { gaps_in, unthinned }
-import ./rows { Row, TrackId, are_apart, gaps_among, nest_properly, on_track }
+import ./rows { Row, Summary, TrackId, are_apart, gaps_among, nest_properly, on_track }
 import ./trace { Event }
 
 pub spec fn all_hold(events: [Event], limits: Limits, written: [Row]) -> Bool {
   ticks_are_kept(events, written)
     and spans_nest(written)
     and windows_are_kept(events, limits, written)
+    and calls_are_counted(events, written)
     and gaps_are_marked(events, written)
 }
 
@@ -47,6 +48,72 @@ pub spec fn no_summary_touches(track_rows: [Row], window: Period) -> Bool {
   every row in track_rows {
     if row.detail is :summary(_) { not window.touches(row.start, row.end) }
   }
+}
+
+// Rule 5.
+pub spec fn calls_are_counted(events: [Event], written: [Row]) -> Bool {
+  every id: TrackId {
+    if id != :cpu {
+      account_for(on_track(written, id), unthinned(events, id).ended)
+    }
+  }
+}
+
+// The rows share out the calls, in the order in which they ended, so each call is in just one row.
+pub spec fn account_for(track_rows: [Row], calls: [EndedCall]) -> Bool {
+  last = track_rows.last() else return calls.is_empty()
+  first = calls.size - call_count(last)
+  0 <= first <= calls.size
+    and describes(last, calls[first..])
+    and account_for(track_rows[..track_rows.size - 1], calls[..first])
+}
+
+spec fn call_count(row: Row) -> Int {
+  match row.detail {
+    :call(_) => 1
+    :summary(summary) => summary.count + summary.nested
+    :miss | :gap(_) | :turn(_, _) | :total(_, _) => 0
+  }
+}
+
+pub spec fn describes(row: Row, calls: [EndedCall]) -> Bool {
+  claim if result { calls.size == call_count(row) }
+
+  match row.detail {
+    :call(_) => calls.size == 1 and is_row_of(row, calls[0])
+    :summary(summary) => summarizes(summary, row.start, row.end, calls)
+    :miss | :gap(_) | :turn(_, _) | :total(_, _) => calls.is_empty()
+  }
+}
+
+spec fn is_row_of(row: Row, call: EndedCall) -> Bool {
+  row.detail is :call(shown)
+    and row.start == call.start
+    and row.end == call.end
+    and shown.callee == call.callee
+    and shown.ticks == call.ticks
+    and shown.cut == call.cut
+}
+
+// A summary counts and times the outermost of its calls, and the rest are `nested`.
+pub spec fn summarizes(summary: Summary, start: Int, end: Int, calls: [EndedCall]) -> Bool {
+  last = calls.last() else return false
+  outermost = at_depth(calls, last.depth)
+  summary.count == outermost.size
+    and summary.nested == calls.size - outermost.size
+    and summary.ticks == outermost.sum(call => call.ticks)
+    and every call in calls {
+      call.depth >= last.depth and call.cut is none and start <= call.start and call.end <= end
+    }
+}
+
+pub spec fn at_depth(calls: [EndedCall], depth: Int) -> [EndedCall] {
+  calls.filter(call => call.depth == depth)
+}
+
+pub proof fn one_more_row(track_rows: [Row], calls: [EndedCall], row: Row, more: [EndedCall]) {
+  require account_for(track_rows, calls), describes(row, more)
+  claim account_for(track_rows + [row], calls + more)
 }
 
 // Rule 6.

@@ -191,6 +191,10 @@ pub fn Scheduler.finish(edit self, edit out: List<Row>) {
     every frame in (old self).late_of(id) { has_row(@rows_of(id), frame) }
   }
 
+  claim every id: TrackId {
+    if id != :cpu { rules.account_for(@rows_of(id), @activity_of(id).ended) }
+  }
+
   claim every id: TrackId { @activity_of(id) == (old self).activity_of(id).cut_off(@now) }
   claim every id: TrackId {
     if id != :cpu {

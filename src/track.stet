@@ -3,10 +3,11 @@
 // A call is judged when it exits. A brief one joins its caller's run, and the runs wait here, as
 // the caller may turn out to be brief too. Once something inside a call has a row, that call is
 // kept, so all the waiting runs are written first. That puts the rows in order of their ends.
-import ./activity { Activity, Period, running_ticks }
+import ./activity { Activity, EndedCall, Period, running_ticks, ticks_since }
 import ./policy { Policy }
-import ./rows { Call, Callee, Cut, Row, Summary, TrackId, are_apart, nest_properly, write }
+import ./rows { Call, Callee, Cut, Row, TrackId, are_apart, nest_properly, write }
 import ./rules
+import ./runs { Run, calls_of }
 import ./trace { Ticks }
 
 // A call that hasn't ended yet.
@@ -19,29 +20,6 @@ pub data Frame {
 
 // The start of the trace or the end of the last gap, and the track's counts at that time.
 data Origin { at: Ticks, ticks: Ticks = 0, own: Ticks = 0 }
-
-// Folded calls that have no row yet.
-data Run {
-  depth: Size,  // how many open calls are around it
-  start: Ticks,
-  end: Ticks,
-  summary: Summary,
-}
-
-fn Run.followed_by(self, next: Run) -> Run {
-  summary = Summary {
-    callee: if @summary.callee == next.summary.callee { @summary.callee } else { none },
-    ticks: @summary.ticks + next.summary.ticks,
-    count: @summary.count + next.summary.count,
-    nested: @summary.nested + next.summary.nested,
-  }
-
-  Run { depth: @depth, start: @start, end: next.end, summary }
-}
-
-fn Run.row(self, track: TrackId) -> Row {
-  Row { track, start: @start, end: @end, detail: :summary(@summary) }
-}
 
 pub type Track {
   pub readonly id: TrackId,
@@ -62,6 +40,9 @@ pub type Track {
   // Every call that was open when this task missed a deadline.
   pub readonly late: ProofOnly<List<Frame>> = proof_only([]),
 
+  // The calls that the written rows stand for.
+  reported: ProofOnly<List<EndedCall>> = proof_only([]),
+
   // Every gap in the trace so far.
   pub readonly gaps: ProofOnly<List<Row>>,
 
@@ -74,6 +55,28 @@ pub type Track {
   }
   claim every callee: Callee {
     (@open_counts.get(callee) else 0) == @open.count(frame => frame.callee == callee)
+  }
+
+  // No call is lost or counted twice: each that has ended is in one row, or is waiting for one.
+  claim rules.account_for(@written, @reported)
+  claim @activity.ended == @reported + @runs.flat_map(run => run.calls)
+
+  // A call's running time is the track's since it began.
+  claim every period in @activity.ran { period.start <= period.end <= @now }
+  claim @ticks - @origin.ticks == ticks_since(@activity.ran, @origin.at)
+  claim every frame in @open {
+    @ticks - frame.ticks_at_start == ticks_since(@activity.ran, frame.start)
+  }
+
+  // If a call can still be folded, all the time of its ended callees is in the run inside it.
+  claim every i, frame in @open {
+    before_own = if @open.get(i + 1) is some(next) {
+      next.ticks_at_start - next.caller_own
+    } else {
+      @ticks - @own
+    }
+
+    i < @kept or before_own == frame.ticks_at_start + ticks_at_depth(@runs, i + 1)
   }
 
   // No tick is lost or counted twice: each is in one row, or is waiting for one.
@@ -148,6 +151,12 @@ pub spec fn Track.avoids(self, window: Period) -> Bool {
   @has_folded_outside(window) and every run in @runs {
     if @open.get(run.depth) is some(next) { not window.touches(run.start, next.start) }
   }
+}
+
+spec fn ticks_at_depth(waiting: [Run], depth: Int) -> Int {
+  claim if every run in waiting { run.depth != depth } { result == 0 }
+
+  waiting.sum(run => if run.depth == depth { run.summary.ticks } else { 0 })
 }
 
 pub spec fn has_row(rows: [Row], frame: Frame) -> Bool {
@@ -255,6 +264,7 @@ fn Track.exit_earlier_call(edit self, callee: Callee, edit out: List<Row>) {
 
   @own = @origin.own
   @activity = proof_only(@activity.exit_unentered(callee, @origin.at, @now))
+  @reported = proof_only(@activity.ended)
 }
 
 // Shows an exit whose entry went missing as a call of no length.
@@ -306,6 +316,7 @@ pub fn Track.skip_gap(edit self, gap: Row, edit out: List<Row>) {
 pub fn Track.finish(edit self, edit out: List<Row>) {
   claim puts_out(old self, self, old out, out)
   claim @activity == (old @activity).cut_off(@now)
+  claim rules.account_for(@written, @activity.ended)
 
   // The track's rows add up to its running time, which the last of them gives.
   claim @written.sum(row => row.own_ticks()) == old @ticks
@@ -340,24 +351,28 @@ fn Track.fold_call(edit self) {
     if is_past and (old self).avoids(window) { @avoids(window) }
   }
 
-  var ticks = @own, nested = 0
-  if pop_run(edit @runs, @open.size) is some(inner) {
-    ticks += inner.summary.ticks
-    nested = inner.summary.count + inner.summary.nested
-  }
-
+  inner = pop_run(edit @runs, @open.size)
+  prove ticks_at_depth(old @runs, @open.size) == (inner?.summary.ticks else 0)
   frame = @open.pop() else panic("a call is open")
   @open_counts[frame.callee] -= 1
-  @own = frame.caller_own
+  own = replace(edit @own, frame.caller_own)
   @activity = proof_only(@activity.end_innermost(@now, none))
 
-  summary = Summary { callee: frame.callee, ticks, count: 1, nested }
-  var run = Run { depth: @open.size, start: frame.start, end: @now, summary }
+  call: ProofOnly<EndedCall> = proof_only(@activity.ended[@activity.ended.size - 1])
+  var run = Run.of_call(frame.callee, @open.size, frame.start, @now, own, inner, call)
+  prove @activity.ended == @reported + @runs.flat_map(each_run => each_run.calls) + run.calls
   if pop_run(edit @runs, @open.size) is some(earlier) { run = earlier.followed_by(run) }
+  prove @activity.ended == @reported + @runs.flat_map(each_run => each_run.calls) + run.calls
   @runs.push(run)
+  prove ticks_at_depth(@runs, @open.size) == ticks_at_depth(old @runs, @open.size) + call.ticks
+  prove every depth in 0..@open.size {
+    ticks_at_depth(@runs, depth) == ticks_at_depth(old @runs, depth)
+  }
 }
 
 fn pop_run(edit runs: List<Run>, depth: Size) -> Run? {
+  claim (old runs).flat_map(run => run.calls) == runs.flat_map(run => run.calls) + calls_of(result)
+
   if runs.last()?.depth == depth { runs.pop() } else { none }
 }
 
@@ -372,11 +387,22 @@ fn Track.write_runs(edit self, edit out: List<Row>) {
   for i, run in @runs {
     invariant puts_out(old self, self, old out, out)
     invariant @written == old @written + @runs[..i].map(each_run => each_run.row(@id))
+    invariant rules.account_for(
+      @written,
+      @reported + @runs[..i].flat_map(each_run => each_run.calls),
+    )
 
+    proof rules.one_more_row(
+      @written,
+      @reported + @runs[..i].flat_map(each_run => each_run.calls),
+      run.row(@id),
+      run.calls,
+    )
     write(edit @written, edit out, run.row(@id))
   }
 
   @runs.clear()
+  @reported = proof_only(@activity.ended)
   @kept = @open.size
 }
 
@@ -403,4 +429,5 @@ fn Track.write_call(edit self, cut: Cut?, edit out: List<Row>) {
 
   @own = frame.caller_own
   @activity = proof_only(@activity.end_innermost(@now, cut))
+  @reported = proof_only(@activity.ended)
 }

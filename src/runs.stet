@@ -1,0 +1,79 @@
+// Folded calls that have no row yet.
+import ./activity { EndedCall }
+import ./rows { Callee, Row, Summary, TrackId }
+import ./rules { at_depth, summarizes }
+import ./trace { Ticks }
+
+pub type Run {
+  pub readonly depth: Size,  // how many open calls are around it
+  pub readonly start: Ticks,
+  pub readonly end: Ticks,
+  pub readonly summary: Summary,
+  pub readonly calls: ProofOnly<List<EndedCall>>,
+}
+  claim summarizes(@summary, @start, @end, @calls)
+  claim @calls.last() is some(last) and last.depth == @depth
+
+// A run of just one call, which ran for `own` ticks itself and made the calls in `inner`.
+pub fn Run.of_call(
+  callee: Callee,
+  depth: Size,
+  start: Ticks,
+  end: Ticks,
+  own: Ticks,
+  inner: Run?,
+  call: ProofOnly<EndedCall>,
+) -> Run {
+  proved require call == EndedCall {
+    callee,
+    start,
+    end,
+    ticks: own + (inner?.summary.ticks else 0),
+    depth,
+    cut: none,
+  }
+
+  proved require if inner is some(run) {
+    run.depth > depth and start <= run.start and run.end <= end
+  }
+
+  claim result.depth == depth and result.start == start and result.end == end
+  claim result.summary.ticks == call.ticks and result.calls == calls_of(inner) + [call]
+
+  var summary = Summary { callee, ticks: own, count: 1, nested: 0 }
+  if inner is some(run) {
+    summary.ticks += run.summary.ticks
+    summary.nested = run.summary.count + run.summary.nested
+  }
+
+  prove at_depth(calls_of(inner), depth) == []
+  prove at_depth(calls_of(inner) + [call], depth) == [call]
+  Run { depth, start, end, summary, calls: proof_only(calls_of(inner) + [call]) }
+}
+
+pub spec fn calls_of(run: Run?) -> [EndedCall] {
+  if run is some(known) { known.calls } else { [] }
+}
+
+pub fn Run.followed_by(self, next: Run) -> Run {
+  proved require next.depth == @depth and @start <= next.start and @end <= next.end
+
+  summary = Summary {
+    callee: if @summary.callee == next.summary.callee { @summary.callee } else { none },
+    ticks: @summary.ticks + next.summary.ticks,
+    count: @summary.count + next.summary.count,
+    nested: @summary.nested + next.summary.nested,
+  }
+
+  Run {
+    depth: @depth,
+    start: @start,
+    end: next.end,
+    summary,
+    calls: proof_only(@calls + next.calls),
+  }
+}
+
+pub fn Run.row(self, track: TrackId) -> Row {
+  Row { track, start: @start, end: @end, detail: :summary(@summary) }
+}
