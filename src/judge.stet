@@ -79,7 +79,7 @@ pub fn Judge.finish(take self, limits: ProofOnly<Limits>, edit out: List<Row>) {
   prove every id: TrackId { started.activity_of(id) == replay.unthinned(events, id) }
   prove rules.ticks_are_kept(events, written)
   prove rules.spans_nest(written)
-  prove rules.windows_are_kept(events, limits, written)
   prove rules.calls_are_counted(events, written)
+  proof rules.windows_keep_calls(events, limits, written)
   prove rules.gaps_are_marked(events, written)
 }

@@ -8,6 +8,7 @@ import ./trace { Event }
 pub spec fn all_hold(events: [Event], limits: Limits, written: [Row]) -> Bool {
   ticks_are_kept(events, written)
     and spans_nest(written)
+    and late_calls_are_kept(events, written)
     and windows_are_kept(events, limits, written)
     and calls_are_counted(events, written)
     and gaps_are_marked(events, written)
@@ -33,15 +34,43 @@ pub spec fn spans_nest(written: [Row]) -> Bool {
   every id: TrackId { nest_properly(on_track(written, id)) }
 }
 
+// Rule 3. It's about every track, since the late task's calls may be on the unknown one.
+pub spec fn late_calls_are_kept(events: [Event], written: [Row]) -> Bool {
+  every event in events {
+    moment = Period { start: event.at, end: event.at }
+    if event.action is :miss(_) { keeps_calls_in(moment, events, written) }
+  }
+}
+
+// Each call that's open at any time in the period has a row of its own.
+spec fn keeps_calls_in(period: Period, events: [Event], written: [Row]) -> Bool {
+  every id: TrackId {
+    if id != :cpu {
+      shows_calls_in(period, on_track(written, id), unthinned(events, id).ended)
+    }
+  }
+}
+
+spec fn shows_calls_in(period: Period, track_rows: [Row], calls: [EndedCall]) -> Bool {
+  every call in calls {
+    if period.touches(call.start, call.end) {
+      any row in track_rows { is_row_of(row, call) }
+    }
+  }
+}
+
 // Rule 4.
 pub spec fn windows_are_kept(events: [Event], limits: Limits, written: [Row]) -> Bool {
   every event in events {
     if event.action is :miss(_) {
-      every id: TrackId {
-        no_summary_touches(on_track(written, id), limits.window(event.at))
-      }
+      window = limits.window(event.at)
+      keeps_calls_in(window, events, written) and has_no_summary_in(window, written)
     }
   }
+}
+
+spec fn has_no_summary_in(window: Period, written: [Row]) -> Bool {
+  every id: TrackId { no_summary_touches(on_track(written, id), window) }
 }
 
 pub spec fn no_summary_touches(track_rows: [Row], window: Period) -> Bool {
@@ -111,13 +140,53 @@ pub spec fn at_depth(calls: [EndedCall], depth: Int) -> [EndedCall] {
   calls.filter(call => call.depth == depth)
 }
 
+// Rule 6.
+pub spec fn gaps_are_marked(events: [Event], written: [Row]) -> Bool {
+  gaps_among(on_track(written, :cpu)) == gaps_in(events)
+    and every id: TrackId { are_apart(on_track(written, id), gaps_in(events)) }
+}
+
 pub proof fn one_more_row(track_rows: [Row], calls: [EndedCall], row: Row, more: [EndedCall]) {
   require account_for(track_rows, calls), describes(row, more)
   claim account_for(track_rows + [row], calls + more)
 }
 
-// Rule 6.
-pub spec fn gaps_are_marked(events: [Event], written: [Row]) -> Bool {
-  gaps_among(on_track(written, :cpu)) == gaps_in(events)
-    and every id: TrackId { are_apart(on_track(written, id), gaps_in(events)) }
+// Every call is in some row, so one that can't be in a summary has a row of its own.
+pub proof fn windows_keep_calls(events: [Event], limits: Limits, written: [Row]) {
+  require calls_are_counted(events, written)
+  require every event in events {
+    if event.action is :miss(_) { has_no_summary_in(limits.window(event.at), written) }
+  }
+
+  claim windows_are_kept(events, limits, written) and late_calls_are_kept(events, written)
+
+  prove every event in events {
+    if event.action is :miss(_) { keeps_calls_in(limits.window(event.at), events, written) }
+  } by {
+    window_keeps_calls(limits.window(event.at), events, written)
+  }
+}
+
+proof fn window_keeps_calls(window: Period, events: [Event], written: [Row]) {
+  require calls_are_counted(events, written), has_no_summary_in(window, written)
+  claim keeps_calls_in(window, events, written)
+
+  prove every id: TrackId {
+    if id != :cpu {
+      shows_calls_in(window, on_track(written, id), unthinned(events, id).ended)
+    }
+  } by {
+    track_keeps_calls(window, on_track(written, id), unthinned(events, id).ended)
+  }
+}
+
+proof fn track_keeps_calls(window: Period, track_rows: [Row], calls: [EndedCall]) {
+  require account_for(track_rows, calls), no_summary_touches(track_rows, window)
+  claim shows_calls_in(window, track_rows, calls)
+
+  if track_rows.last() is some(last) {
+    first = calls.size - call_count(last)
+    track_keeps_calls(window, track_rows[..track_rows.size - 1], calls[..first])
+    prove shows_calls_in(window, [last], calls[first..])
+  }
 }

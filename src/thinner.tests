@@ -227,3 +227,14 @@ test "a call whose entry was lost still covers its task's missed deadline" {
       "call task:a 10 31 1 1 1 - start f",
     ]
 }
+
+test "a late task's open calls are kept on the unknown track, even with the narrowest window" {
+  expect spans("1 enter f, 2 enter g, 2 miss a, 2 exit g, 3 exit f, 4 switch a", brief: 10) == [
+    "miss task:a 2 2 - - - - - -",
+    "call unknown 2 2 0 0 1 - - g",
+    "call unknown 1 3 2 2 1 - - f",
+  ]
+
+  expect spans("0 switch a, 5 lost, 6 enter f, 7 miss a, 8 exit f, 9 switch a", brief: 10)
+    == ["gap cpu 0 5 5 - - - - -", "miss task:a 7 7 - - - - - -", "call unknown 6 8 2 2 1 - - f"]
+}
