@@ -116,6 +116,4 @@ pub proof fn step_keeps_handler(past: Activity, id: TrackId, cpu: Processor, eve
   require cpu.task is not :interrupt(_)
 
   claim has_right_handler(step(past, id, cpu, event), id, cpu.after(event))
-
-  cases event.action
 }

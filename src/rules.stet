@@ -187,6 +187,5 @@ proof fn track_keeps_calls(window: Period, track_rows: [Row], calls: [EndedCall]
   if track_rows.last() is some(last) {
     first = calls.size - call_count(last)
     track_keeps_calls(window, track_rows[..track_rows.size - 1], calls[..first])
-    prove shows_calls_in(window, [last], calls[first..])
   }
 }

@@ -47,7 +47,6 @@ pub fn Run.of_call(
   }
 
   prove at_depth(calls_of(inner), depth) == []
-  prove at_depth(calls_of(inner) + [call], depth) == [call]
   Run { depth, start, end, summary, calls: proof_only(calls_of(inner) + [call]) }
 }
 

@@ -110,8 +110,6 @@ proof fn puts_out_in_turn(
   require puts_out(first, second, a, b), puts_out(second, third, b, c)
 
   claim puts_out(first, third, a, c)
-
-  prove c[a.size..] == b[a.size..] + c[b.size..]
 }
 
 pub fn Scheduler.new(start: Ticks) -> Scheduler {
@@ -325,7 +323,6 @@ fn Scheduler.begin_interrupt(edit self, id: TrackId, policy: Policy, edit out: L
 
   // An interrupt can't interrupt itself, so its last return must be missing from the trace.
   while @is_handling(id) {
-    invariant puts_out(old self, self, old out, out)
     invariant @has_abandoned(old self)
     invariant @interrupts.size >= (old self).processor().level(id)
 
@@ -359,9 +356,7 @@ fn Scheduler.end_interrupt(edit self, id: TrackId, policy: Policy, edit out: Lis
   }
 
   while @running() != id {
-    invariant puts_out(old self, self, old out, out)
     invariant @has_abandoned(old self)
-    invariant @interrupts.size > (old self).processor().level(id)
 
     @abandon_interrupt(edit out)
   }

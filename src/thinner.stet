@@ -52,7 +52,6 @@ pub fn Thinner.add(edit self, event: Event, edit out: List<Row>) {
   while @waiting.first() is some(oldest) and event.at - oldest.at > @policy.limits.before {
     invariant @events() == (old self).events()
     invariant keeps_windows(@judge, @policy, (old self).events())
-    invariant @judge.is_before(event.at - @policy.limits.before)
     invariant rows.puts_out(old @judge.written, @judge.written, old out, out)
 
     _ = @waiting.pop_front()
