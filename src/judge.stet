@@ -47,7 +47,7 @@ pub spec fn Judge.is_before(self, time: Int) -> Bool {
 
 pub fn Judge.new() -> Judge { Judge {} }
 
-pub fn Judge.apply(edit self, event: Event, policy: Policy, edit out: List<Row>) {
+pub inline fn Judge.apply(edit self, event: Event, policy: Policy, edit out: List<Row>) {
   claim @events() == (old self).events() + [event]
   claim rows.puts_out(old @written, @written, old out, out)
   claim every window: Period {

@@ -150,7 +150,7 @@ pub fn Scheduler.apply(edit self, event: Event, policy: Policy, edit out: List<R
 }
 
 // Does what an event says, once any running time before it has been counted.
-fn Scheduler.act(edit self, event: Event, policy: Policy, edit out: List<Row>) {
+inline fn Scheduler.act(edit self, event: Event, policy: Policy, edit out: List<Row>) {
   proved require @has_right_handlers()
   proved require if event.action is :lost(_) { @now <= event.at } else { @now == event.at }
   claim @has_ticks_of(old self)
@@ -246,7 +246,13 @@ fn Scheduler.run_until(edit self, at: Ticks) {
   @now = at
 }
 
-fn Scheduler.enter(edit self, id: TrackId, callee: Callee, policy: Policy, edit out: List<Row>) {
+inline fn Scheduler.enter(
+  edit self,
+  id: TrackId,
+  callee: Callee,
+  policy: Policy,
+  edit out: List<Row>,
+) {
   proved require id != :cpu
   claim @has_ticks_of(old self)
   claim puts_out(old self, self, old out, out)
@@ -259,7 +265,13 @@ fn Scheduler.enter(edit self, id: TrackId, callee: Callee, policy: Policy, edit 
   @track(id).enter(callee, policy, edit out)
 }
 
-fn Scheduler.exit(edit self, id: TrackId, callee: Callee, policy: Policy, edit out: List<Row>) {
+inline fn Scheduler.exit(
+  edit self,
+  id: TrackId,
+  callee: Callee,
+  policy: Policy,
+  edit out: List<Row>,
+) {
   proved require id != :cpu
   claim @has_ticks_of(old self)
   claim puts_out(old self, self, old out, out)
