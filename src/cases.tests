@@ -47,8 +47,10 @@ pub fn Case.lines(self) -> List<Line> {
   lines
 }
 
-pub fn Case.text(self, separator: Str) -> Text {
-  @lines().map(line => "{line.at} {line.word} {line.name}").join(separator)
+pub fn Case.text(self, separator: Str) -> Text { text_of(@lines(), separator) }
+
+pub fn text_of(lines: [Line], separator: Str) -> Text {
+  lines.map(line => "{line.at} {line.word} {line.name}").join(separator)
 }
 
 // Long cases that are the same in every run, so that a test can say what they have to reach.

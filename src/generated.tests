@@ -1,7 +1,7 @@
 // Tries the thinner on generated traces, against the model and against the rules in NOTES.md.
-import ./cases { Case, fixed_cases }
+import ./cases { Case, fixed_cases, text_of }
 import ./helpers { thin }
-import ./model { Model }
+import ./model { Line, Model }
 
 fn Case.thinned(self) -> List<Text> { thin(@text(","), @brief, @before, @after) }
 
@@ -26,6 +26,16 @@ fn Case.printed(self) -> List<Printed> {
 
 test "the rows are the model's" (case: Case) {
   expect case.thinned().sorted() == Model(case.lines(), case.brief, case.before, case.after).rows()
+}
+
+// The proofs say nothing of a run that panics, as one would if a sum of ticks overflowed.
+test "the rows are the model's when the ticks are huge" (case: Case) {
+  scale =
+    Int.max_value() / ((case.lines().last()?.at else 0) + case.brief + case.before + case.after + 1)
+  lines = case.lines().map(line => Line { ..line, at: line.at * scale })
+  (brief, before, after) = (case.brief * scale, case.before * scale, case.after * scale)
+  expect thin(text_of(lines, ","), brief, before, after).sorted()
+    == Model(lines, brief, before, after).rows()
 }
 
 test "thinning changes no track's ticks, and loses no call" (case: Case) {

@@ -28,10 +28,18 @@ expect_text err 'line 1: expected a tick'
 expect_exit 2 "$PROGRAM" missing
 expect_text err 'no such file or folder'
 
+# This input opens, and only fails when it's read.
+expect_exit 2 "$PROGRAM" < .
+
 expect_exit 0 "$PROGRAM" --help
 expect_text out usage
 
 if [ -w /dev/full ]; then
   expect_exit 3 sh -c '"$PROGRAM" in > /dev/full'
+  expect_text err 'the output is incomplete'
+
+  # This output is too large to buffer, so the write fails before the trace has ended.
+  awk 'BEGIN { for (t = 0; t < 100000; t++) print t, "miss a" }' > misses
+  expect_exit 3 sh -c '"$PROGRAM" misses > /dev/full'
   expect_text err 'the output is incomplete'
 fi
