@@ -35,7 +35,8 @@ The first of those prints this table, separated by tabs:
 | `--format NAME` | `tsv` | `json` writes Chrome's Trace Event Format, with a tick as a microsecond. |
 
 It holds only the last `--before` ticks of events, the open calls and the names, so a trace can be
-of any length. Ten million events (245 MB) took under a second and under 15 MB.
+of any length. Ten million events (245 MB) took under a second and under 15 MB, or about 600 MB
+when `--before` covered them all.
 
 It exits with 1 for a damaged line, 2 for a wrong option or input that can't be read, and 3 if output
 was lost. The output is then incomplete. To get past a damaged line, replace it with `TICK lost`.
@@ -66,16 +67,31 @@ a gap, the running task is `unknown` until the next switch.
 | `total` | A track's running time. `own` is the part outside any call, so the track's `own` column adds up to it. |
 
 ## What's proved, and what's tested
-Proved, for any events and options:
-- The ticks between two events go to the task or interrupt that's running and to no other, unless
-  they're a gap. However its calls are folded, its rows add up to exactly that total.
-- The spans of a task or an interrupt nest: two are either apart, or one is a call that holds the other.
-- A call that's open when its task misses a deadline gets a row of its own.
+Proved, for any events and options, from the events that go into the rolling buffer to the rows that
+come out to be printed:
+- The buffer hands on every event, once and in order, and every row that's made comes out.
+- Each task's and interrupt's rows add up to exactly the ticks for which it ran, and end with a
+  `total` that says so.
+- Spans nest on every track: two are either apart, or one is a call that holds the other.
+- A call that's open when a deadline is missed has a row of its own, on whichever track it is,
+  including `unknown`.
+- So has every call that touches the window around a missed deadline, and no summary touches one.
+- Every call is in just one row. A `call` has its function, start, end, `ticks` and `cut`. A `summary`
+  covers its calls, none of which is cut, and has their exact `count`, `nested` and `ticks`.
+- Each `lost` has its `gap`, with the right ends and count, and no span reaches into one.
 
-Those are about the rows that each track puts out. Reading the lines, passing them through the
-rolling buffer, following who is running and which calls are open, and printing the rows are only
-tested. So are the windows around missed deadlines, each row's own numbers, the gaps, and the `cpu`
-track. Most of that is compared with a plain model on generated traces. The JSON is tested as text,
-and hasn't been tried in a viewer.
+src/rules.stet states the rules. Who ran, and which calls a trace has, is defined by src/replay.stet
+and src/activity.stet, so the proofs are only as right as those are.
 
-That time never runs backward, and that no number overflows, is checked at run time.
+Only tested, mostly against a plain model on generated traces:
+- Reading the options and the lines, handing each event to the buffer, and printing the rows.
+- That brief calls do get folded and long ones don't, and how many go in each summary. A tool that
+  folded nothing would keep all the rules above.
+- A summary's name and exact ends, each `own` taken by itself, the `miss` rows, and the `turn` rows,
+  beyond their keeping apart from each other and from gaps.
+- That the JSON has the table's rows, in the same order. It hasn't been tried in a viewer.
+- That memory doesn't grow with the trace's length. test/memory.sh, which needs GNU time, compares
+  the peaks of a short trace and of one 50 times as long.
+
+That time never runs backward, that no number overflows and that no index is out of range are
+checked at run time. The proofs say nothing of a run that such a check stops.

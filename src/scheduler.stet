@@ -21,7 +21,7 @@ pub type Scheduler {
   // Every event so far.
   pub readonly applied: ProofOnly<List<Event>> = proof_only([]),
 
-  // Every turn and gap that has been put out.
+  // Every turn and gap that has been put out, and the gaps alone.
   cpu_rows: ProofOnly<List<Row>> = proof_only([]),
   pub readonly gaps: ProofOnly<List<Row>> = proof_only([]),
 }
@@ -50,7 +50,7 @@ pub type Scheduler {
     every id: TrackId { (old self).late_of(id).is_prefix_of(@late_of(id)) }
   }
 
-  // Nothing is folded in a window, except by the methods that ask the policy.
+  // No method folds anything in a window. Those that take a policy claim that for themselves.
   claim every method except [track, apply, act, enter, exit, begin_interrupt, end_interrupt] {
     every window: Period {
       if (old self).avoids(window) { @avoids(window) }
@@ -77,6 +77,7 @@ pub spec fn Scheduler.activity_of(self, id: TrackId) -> Activity {
   if @tracks.get(id) is some(track) { track.activity } else { Activity {} }
 }
 
+// This only holds between events, so it's a Judge that claims it.
 pub spec fn Scheduler.has_right_handlers(self) -> Bool {
   every id: TrackId { replay.has_right_handler(@activity_of(id), id, @processor()) }
 }
@@ -125,6 +126,7 @@ pub fn Scheduler.apply(edit self, event: Event, policy: Policy, edit out: List<R
     if policy.covers(window) and (old self).avoids(window) { @avoids(window) }
   }
 
+  // It does what the event means.
   claim @processor() == (old self).processor().after(event)
   claim @gaps == old @gaps + replay.gap_before(event, old @now)
   claim every id: TrackId {
@@ -185,10 +187,13 @@ pub fn Scheduler.finish(edit self, edit out: List<Row>) {
   claim @has_ticks_of(old self)
   claim puts_out(old self, self, old out, out)
   claim every _, track in @tracks { track.written.sum(row => row.own_ticks()) == track.ticks }
+
+  // Every late call has its row.
   claim every id: TrackId {
     every frame in (old self).late_of(id) { has_row(@rows_of(id), frame) }
   }
 
+  // No call or tick is still waiting for a row.
   claim every id: TrackId {
     if id != :cpu { rules.account_for(@rows_of(id), @activity_of(id).ended) }
   }

@@ -62,7 +62,7 @@ pub fn Thinner.add(edit self, event: Event, edit out: List<Row>) {
   @waiting.push_back(event)
 }
 
-// Ends the trace. The claims are the rules in NOTES.md, for all the events and all the rows.
+// Ends the trace. The claim is that the rules in NOTES.md hold of all the events and all the rows.
 pub fn Thinner.finish(take self, edit out: List<Row>) {
   claim (old out).is_prefix_of(out)
     and rules.all_hold(@events(), @limits(), @written() + out[old out.size..])

@@ -49,6 +49,7 @@ pub type Track {
   // All that this track has done, unthinned.
   pub readonly activity: ProofOnly<Activity> = proof_only(Activity {}),
 }
+  // Its ticks and its stack are those of its activity.
   claim @ticks == running_ticks(@activity.ran)
   claim @open.size == @activity.open.size and every i, frame in @open {
     frame.callee == @activity.open[i].callee and frame.start == @activity.open[i].start
@@ -93,6 +94,7 @@ pub type Track {
   claim nest_properly(@written)
   claim every row in @written { row.track == @id }
 
+  // No row reaches into a gap, and those still to come begin after the last one.
   claim are_apart(@written, @gaps)
   claim every gap in @gaps { gap.end <= @origin.at }
 
@@ -131,7 +133,7 @@ pub type Track {
     }
   }
 
-  // Only an entry or an exit can fold anything in a window, and those ask the policy.
+  // No method folds anything in a window. For an entry or an exit, that depends on the policy.
   claim every method except [enter, push_frame, exit, fold_call] {
     every window: Period {
       if (old self).avoids(window) { @avoids(window) }
