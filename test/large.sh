@@ -46,3 +46,9 @@ sort expected | diff - found
 awk 'BEGIN { for (t = 0; t < 500000; t++) { print t, "enter f"; print t, "exit g" } }' > stray
 timeout 60 "$PROGRAM" stray > thinned
 [ "$(grep -c '^call' thinned)" = 1000000 ]
+
+# Short-lived tasks come and go, and the tracer keeps losing events.
+awk 'BEGIN { for (t = 0; t < 200000; t++) { print t, "switch worker" t; print t, "lost" } }' > lossy
+timeout 60 "$PROGRAM" lossy > thinned
+[ "$(grep -c '^gap' thinned)" = 200000 ]
+[ "$(grep -c '^total' thinned)" = 200000 ]
