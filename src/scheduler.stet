@@ -1,6 +1,5 @@
 // Follows who has the processor, and hands each event and each tick to that one's track.
 import ./activity { Activity, Period, running_ticks }
-import ./all_tracks { Tracks }
 import ./policy { Policy }
 import ./replay { Processor }
 import ./rows { Callee, Row, TrackId, are_apart, gaps_among, nest_properly, on_track, write }
@@ -16,7 +15,12 @@ pub type Scheduler {
   since: Ticks,  // the start of the trace, or the end of the last gap
   turn: Turn,
   interrupts: List<TrackId> = [],  // those being handled, with the innermost last
-  tracks: Tracks = Map(),
+  tracks: Map<TrackId, Track> = Map(),
+
+  // Gaps divide the trace into stretches. A gap only visits the tracks that were used in the one
+  // that it ends, and a track catches up when it's next used.
+  stretch: Int = 1,
+  in_use: List<TrackId> = [],
 
   // Every event so far.
   pub readonly applied: ProofOnly<List<Event>> = proof_only([]),
@@ -28,7 +32,7 @@ pub type Scheduler {
   claim @turn.task is :unknown | :task(_)
   claim every id in @interrupts { id is :interrupt(_) }
   claim every id, track in @tracks { track.id == id and id != :cpu }
-  claim every _, track in @tracks { track.since() == @since and track.now <= @now }
+  claim every _, track in @tracks { track.now <= @now }
   claim every j in 0..@interrupts.size {
     every i in 0..j { @interrupts[i] != @interrupts[j] }
   }
@@ -40,10 +44,21 @@ pub type Scheduler {
     row.end <= @turn.start and row.detail is :turn(_, _) | :gap(_)
   }
 
-  // Every track knows of every gap.
+  // A track that's in use knows of every gap, and any other has done nothing since the last one.
   claim @gaps == gaps_among(@cpu_rows) and are_apart(@cpu_rows, @gaps)
   claim every gap in @gaps { gap.end <= @since }
-  claim every _, track in @tracks { track.gaps == @gaps }
+  claim @stretch > 0
+  claim every id in @in_use { @tracks.get(id)?.stretch == @stretch }
+  claim every id, track in @tracks {
+    if track.stretch == @stretch {
+      @in_use.has(id) and track.since() == @since and track.gaps == @gaps
+    } else {
+      track.stretch < @stretch
+        and track.is_idle()
+        and track.now <= @since
+        and are_apart(track.written, @gaps)
+    }
+  }
 
   // A late call stays late.
   claim every method except [track] {
@@ -86,8 +101,23 @@ spec fn Scheduler.differs_only_on(self, other: Scheduler, changed: TrackId) -> B
   every id: TrackId { id == changed or @activity_of(id) == other.activity_of(id) }
 }
 
+spec fn Scheduler.changes_only(self, before: Scheduler, changed: TrackId) -> Bool {
+  every id: TrackId {
+    id == changed or identical(@tracks.get(id), before.tracks.get(id))
+  }
+}
+
+// Says that these tracks have been cut off, and that the others have done nothing.
+spec fn Scheduler.has_cut_off(self, before: Scheduler, ids: [TrackId]) -> Bool {
+  every id: TrackId {
+    past = before.activity_of(id)
+    @activity_of(id) == if ids.has(id) { past.cut_off(@now) } else { past }
+  }
+}
+
 pub spec fn Scheduler.rows_of(self, id: TrackId) -> [Row] {
-  if id == :cpu { @cpu_rows } else { all_tracks.rows_of(@tracks, id) }
+  if id == :cpu { return @cpu_rows }
+  if @tracks.get(id) is some(track) { track.written } else { [] }
 }
 
 // Says that `out` got just the rows that were added to the tracks, with each track's in order.
@@ -206,10 +236,37 @@ pub fn Scheduler.finish(edit self, edit out: List<Row>) {
   }
 
   @switch_to(:unknown, edit out)
-  spec (before, out_before) = (self, out)
-  all_tracks.finish(edit @tracks, @now, edit out)
-  prove puts_out(before, self, out_before, out)
+  spec before = self
+  ids = @tracks.keys()
+  for i, id in ids {
+    invariant @has_ticks_of(old self)
+    invariant puts_out(old self, self, old out, out)
+    invariant every other: TrackId { @tracks.has(other) == ids.has(other) }
+    invariant @has_cut_off(before, ids[..i])
+    invariant every other in ids[..i] { @has_finished(other) }
+
+    @finish_track(id, edit out)
+  }
+
   prove every id: TrackId { @activity_of(id) == before.activity_of(id).cut_off(old @now) }
+}
+
+spec fn Scheduler.has_finished(self, id: TrackId) -> Bool {
+  @tracks.get(id) is some(track)
+    and rules.add_up_to(track.written, track.ticks)
+    and rules.account_for(track.written, track.activity.ended)
+    and track.is_idle()
+}
+
+fn Scheduler.finish_track(edit self, id: TrackId, edit out: List<Row>) {
+  proved require @tracks.has(id)
+  claim @has_ticks_of(old self)
+  claim puts_out(old self, self, old out, out)
+  claim @changes_only(old self, id)
+  claim @activity_of(id) == (old self).activity_of(id).cut_off(@now)
+  claim @has_finished(id)
+
+  @track(id).finish(edit out)
 }
 
 spec fn Scheduler.ticks_of(self, id: TrackId) -> Int { @tracks.get(id)?.ticks else 0 }
@@ -228,9 +285,13 @@ fn Scheduler.is_handling(self, id: TrackId) -> Bool {
 
 // Returns the track, with its clock brought up to now.
 fn Scheduler.track(edit self, id: TrackId) -> edit Track {
-  (since, now, gaps) = (@since, @now, @gaps)
-  edit track = @tracks.get_or_insert_by(id, () => Track(id, since, gaps))
-  track.wait_until(now)
+  edit track = @tracks.get_or_insert_by(id, () => Track(id))
+  if track.stretch != @stretch {
+    track.begin_stretch(@stretch, @since, @gaps)
+    @in_use.push(id)
+  }
+
+  track.wait_until(@now)
   track
 }
 
@@ -299,6 +360,18 @@ fn Scheduler.miss(edit self, id: TrackId, edit out: List<Row>) {
   @track(id).miss(edit out)
 }
 
+fn Scheduler.cut_off(edit self, id: TrackId, edit out: List<Row>) {
+  proved require id != :cpu
+  claim @has_ticks_of(old self)
+  claim puts_out(old self, self, old out, out)
+  claim @changes_only(old self, id) and @differs_only_on(old self, id)
+  claim if (old @in_use).has(id) { @in_use == old @in_use }
+  claim @activity_of(id) == (old self).activity_of(id).cut_off(@now)
+  claim @tracks.get(id) is some(track) and track.is_idle()
+
+  @track(id).cut_off(edit out)
+}
+
 fn Scheduler.switch_to(edit self, task: TrackId, edit out: List<Row>) {
   proved require task is :unknown | :task(_)
   claim @has_ticks_of(old self)
@@ -307,7 +380,7 @@ fn Scheduler.switch_to(edit self, task: TrackId, edit out: List<Row>) {
   claim @activity_of(:unknown) == (old self).activity_of(:unknown).cut_off(@now)
 
   // The unknown task's calls go on under its real name, where they can't be matched up.
-  if @tracks.has(:unknown) { @track(:unknown).cut_off(edit out) }
+  if @tracks.has(:unknown) { @cut_off(:unknown, edit out) }
 
   if @turn.task != :unknown or @turn.start < @now {
     write(edit @cpu_rows, edit out, Row {
@@ -401,7 +474,7 @@ fn Scheduler.abandon_interrupt(edit self, edit out: List<Row>) {
     and @activity_of(innermost) == (old self).activity_of(innermost).cut_off(@now)
 
   id = @interrupts.pop() else panic("a track is in its handler only while it's in `interrupts`")
-  @track(id).cut_off(edit out)
+  @cut_off(id, edit out)
 }
 
 // Nothing is known of the time since the last event, or of who is running after it.
@@ -417,9 +490,20 @@ fn Scheduler.skip_gap(edit self, end: Ticks, lost: Int?, edit out: List<Row>) {
   claim @gaps == old @gaps + [Row { track: :cpu, start: old @now, end, detail: :gap(lost) }]
 
   @switch_to(:unknown, edit out)
-  spec (before, out_before) = (self, out)
+  spec before = self
+  ids = copy @in_use
+  for i, id in ids {
+    invariant @has_ticks_of(old self)
+    invariant puts_out(old self, self, old out, out)
+    invariant @in_use == ids
+    invariant @has_cut_off(before, ids[..i])
+    invariant every other in ids[..i] { @tracks.get(other) is some(track) and track.is_idle() }
+
+    @cut_off(id, edit out)
+  }
+
+  spec (idle, out_before) = (self, out)
   gap = Row { track: :cpu, start: @now, end, detail: :gap(lost) }
-  all_tracks.skip_gap(edit @tracks, gap, edit out)
   write(edit @cpu_rows, edit out, gap)
   @gaps = proof_only(@gaps + [gap])
 
@@ -427,6 +511,8 @@ fn Scheduler.skip_gap(edit self, end: Ticks, lost: Int?, edit out: List<Row>) {
   @since = end
   @turn.start = end
   @interrupts.clear()
-  prove puts_out(before, self, out_before, out)
+  @stretch += 1
+  @in_use.clear()
+  prove puts_out(idle, self, out_before, out)
   prove every id: TrackId { @activity_of(id) == before.activity_of(id).cut_off(old @now) }
 }

@@ -18,15 +18,16 @@ pub data Frame {
   caller_own: Ticks,      // the track's `own` when it began
 }
 
-// The start of the trace or the end of the last gap, and the track's counts at that time.
+// The start of a stretch, and the track's counts at that time.
 data Origin { at: Ticks, ticks: Ticks = 0, own: Ticks = 0 }
 
 pub type Track {
   pub readonly id: TrackId,
-  pub readonly now: Ticks,
+  pub readonly stretch: Int = 0,  // the Scheduler's when it was last used, or 0 before that
+  pub readonly now: Ticks = 0,
   pub readonly ticks: Ticks = 0,  // all its running time so far
   own: Ticks = 0,  // that of the innermost call itself, or if there's none, that outside any call
-  origin: Origin,
+  origin: Origin = Origin { at: 0 },
   open: List<Frame> = [],
   kept: Size = 0,        // the calls in `open[..kept]` can't be folded any more
   runs: List<Run> = [],  // at most one for each depth, with the deepest last
@@ -43,8 +44,8 @@ pub type Track {
   // The calls that the written rows stand for.
   reported: ProofOnly<List<EndedCall>> = proof_only([]),
 
-  // Every gap in the trace so far.
-  pub readonly gaps: ProofOnly<List<Row>>,
+  // Every gap before its stretch.
+  pub readonly gaps: ProofOnly<List<Row>> = proof_only([]),
 
   // All that this track has done, unthinned.
   pub readonly activity: ProofOnly<Activity> = proof_only(Activity {}),
@@ -174,10 +175,22 @@ spec fn puts_out(before: Track, after: Track, out_before: [Row], out: [Row]) -> 
 
 pub spec fn Track.since(self) -> Int { @origin.at }
 
-pub fn Track.new(id: TrackId, since: Ticks, gaps: ProofOnly<List<Row>>) -> Track {
+// Says that no call is open, or waiting for its row.
+pub spec fn Track.is_idle(self) -> Bool {
+  @open.is_empty() and @runs.is_empty() and @activity.open.is_empty()
+}
+
+pub fn Track.new(id: TrackId) -> Track { Track { id } }
+
+// Begins afresh at `since`, which is the start of the trace or the end of the last gap.
+pub fn Track.begin_stretch(edit self, stretch: Int, since: Ticks, gaps: ProofOnly<List<Row>>) {
+  proved require @is_idle() and @now <= since and are_apart(@written, gaps)
   proved require every gap in gaps { gap.end <= since }
 
-  Track { id, now: since, origin: Origin { at: since }, gaps }
+  @stretch = stretch
+  @now = since
+  @origin = Origin { at: since, ticks: @ticks, own: @own }
+  @gaps = gaps
 }
 
 // Passes time in which something else has the processor.
@@ -292,6 +305,7 @@ pub fn Track.miss(edit self, edit out: List<Row>) {
 pub fn Track.cut_off(edit self, edit out: List<Row>) {
   claim puts_out(old self, self, old out, out)
   claim @activity == (old @activity).cut_off(@now)
+  claim @is_idle()
 
   while not @open.is_empty() {
     invariant @activity.cut_off(@now) == (old @activity).cut_off(@now)
@@ -300,19 +314,6 @@ pub fn Track.cut_off(edit self, edit out: List<Row>) {
   }
 
   @write_runs(edit out)
-}
-
-// Ends everything now, at the start of a gap, and begins again at its end.
-pub fn Track.skip_gap(edit self, gap: Row, edit out: List<Row>) {
-  proved require gap.start == @now
-  claim @gaps == old @gaps + [gap] and @since() == gap.end
-  claim puts_out(old self, self, old out, out)
-  claim @activity == (old @activity).cut_off(old @now)
-
-  @cut_off(edit out)
-  @wait_until(gap.end)
-  @origin = Origin { at: gap.end, ticks: @ticks, own: @own }
-  @gaps = proof_only(@gaps + [gap])
 }
 
 pub fn Track.finish(edit self, edit out: List<Row>) {

@@ -51,4 +51,4 @@ timeout 60 "$PROGRAM" stray > thinned
 awk 'BEGIN { for (t = 0; t < 200000; t++) { print t, "switch worker" t; print t, "lost" } }' > lossy
 timeout 60 "$PROGRAM" lossy > thinned
 [ "$(grep -c '^gap' thinned)" = 200000 ]
-[ "$(grep -c '^total' thinned)" = 200000 ]
+[ "$(grep -c '^total' thinned)" = 200001 ]  # The unknown task runs after each gap.
