@@ -50,3 +50,17 @@ check() {
 check "one endless summary" "enter f,enter g,irq x,iret x,exit g,exit f"
 check "one endless window" "enter f,switch b,miss a,switch a,exit f"
 check "gaps and stray exits" "lost,exit f,enter f,exit g,irq x,irq x,iret y"
+
+# Each of $1 tasks calls the same 2,000 functions, and never has more than one call open.
+shared_library() {
+  awk -v tasks="$1" 'BEGIN {
+    for (task = 0; task < tasks; task++) {
+      print ++t, "switch t" task
+      for (f = 0; f < 2000; f++) { print ++t, "enter f" f; print ++t, "exit f" f }
+    }
+  }'
+}
+
+short_kb=$(shared_library 10 | peak_kb)
+long_kb=$(shared_library 500 | peak_kb)
+expect_no_growth "many tasks that share a library" "$short_kb" "$long_kb"
