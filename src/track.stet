@@ -59,6 +59,9 @@ pub type Track {
     (@open_counts.get(callee) else 0) == @open.count(frame => frame.callee == callee)
   }
 
+  // It forgets a function that has no open call, so its memory doesn't grow as calls end.
+  claim every _, count in @open_counts { count > 0 }
+
   // No call is lost or counted twice: each that has ended is in one row, or is waiting for one.
   claim rules.account_for(@written, @reported)
   claim @activity.ended == @reported + @runs.flat_map(run => run.calls)
