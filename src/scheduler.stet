@@ -441,7 +441,7 @@ fn Scheduler.end_interrupt(edit self, id: TrackId, policy: Policy, edit out: Lis
 
   if not @is_handling(id) {
     prove not @interrupts.has(id)
-    @track(id).mark_stray_exit(:handler, edit out)
+    @mark_stray_return(id, edit out)
     return
   }
 
@@ -453,6 +453,16 @@ fn Scheduler.end_interrupt(edit self, id: TrackId, policy: Policy, edit out: Lis
 
   @exit(id, :handler, policy, edit out)
   @interrupts.pop()
+}
+
+fn Scheduler.mark_stray_return(edit self, id: TrackId, edit out: List<Row>) {
+  proved require id != :cpu
+  claim @has_ticks_of(old self)
+  claim puts_out(old self, self, old out, out)
+  claim @differs_only_on(old self, id)
+  claim @activity_of(id) == (old self).activity_of(id).exit_unentered(:handler, @now, @now)
+
+  @track(id).mark_stray_exit(:handler, edit out)
 }
 
 // Says that some of the innermost interrupts have been cut off, and that nothing else has happened.

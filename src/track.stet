@@ -360,7 +360,7 @@ fn Track.fold_call(edit self) {
   inner = pop_run(edit @runs, @open.size)
   prove ticks_at_depth(old @runs, @open.size) == (inner?.summary.ticks else 0)
   frame = @open.pop() else panic("a call is open")
-  @open_counts[frame.callee] -= 1
+  count_down(edit @open_counts, frame.callee)
   own = replace(edit @own, frame.caller_own)
   @activity = proof_only(@activity.end_innermost(@now, none))
 
@@ -374,6 +374,10 @@ fn Track.fold_call(edit self) {
   prove every depth in 0..@open.size {
     ticks_at_depth(@runs, depth) == ticks_at_depth(old @runs, depth)
   }
+}
+
+fn count_down(edit counts: Map<Callee, Int>, callee: Callee) {
+  if counts[callee] == 1 { counts.swap_remove(callee) } else { counts[callee] -= 1 }
 }
 
 fn pop_run(edit runs: List<Run>, depth: Size) -> Run? {
@@ -422,7 +426,7 @@ fn Track.write_call(edit self, cut: Cut?, edit out: List<Row>) {
 
   @write_runs(edit out)
   frame = @open.pop() else panic("a call is open")
-  @open_counts[frame.callee] -= 1
+  count_down(edit @open_counts, frame.callee)
   @kept = @open.size
 
   call = Call { callee: frame.callee, ticks: @ticks - frame.ticks_at_start, own: @own, cut }
