@@ -64,3 +64,13 @@ shared_library() {
 short_kb=$(shared_library 10 | peak_kb)
 long_kb=$(shared_library 500 | peak_kb)
 expect_no_growth "many tasks that share a library" "$short_kb" "$long_kb"
+
+# With this, every event waits in the buffer until the trace ends.
+whole_trace="--before 100000000"
+
+# A missed deadline at the end keeps every call, but their rows needn't be held.
+trace 500000 "enter f,exit f" > folded
+{ cat folded; echo 2000000 miss a; } > kept
+folded_kb=$(peak_kb folded $whole_trace --format json)
+kept_kb=$(peak_kb kept $whole_trace --format json)
+expect_no_growth "a long window before a miss" "$folded_kb" "$kept_kb"
