@@ -74,3 +74,20 @@ trace 500000 "enter f,exit f" > folded
 folded_kb=$(peak_kb folded $whole_trace --format json)
 kept_kb=$(peak_kb kept $whole_trace --format json)
 expect_no_growth "a long window before a miss" "$folded_kb" "$kept_kb"
+
+# However a full buffer is emptied, and whatever rows it makes, that takes no more memory than
+# filling it did. A damaged line stops the program when it has done just that.
+for round in "enter f,exit f" "enter f,exit g,exit f" "irq x,iret x" "switch b" "miss a" "lost"; do
+  trace 300000 "$round" > ended
+  { cat ended; echo 200000000 switch a; } > paused
+  { cat ended; echo damaged; } > damaged
+  env time -q -f %M -o peak "$PROGRAM" damaged $whole_trace > /dev/null 2>&1 || [ $? = 1 ]
+  filled_kb=$(cat peak)
+
+  for file in ended paused; do
+    for format in tsv json; do
+      emptied_kb=$(peak_kb $file $whole_trace --brief 0 --format $format)
+      expect_no_growth "$round, $file, as $format" "$filled_kb" "$emptied_kb"
+    done
+  done
+done
