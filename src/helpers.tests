@@ -8,9 +8,12 @@ import ./trace
 pub fn thin(lines: Str, brief: Int = 0, before: Int = 0, after: Int = 0) -> List<Text> {
   var parser = trace.Parser(), thinner = Thinner(Limits { brief, before, after }), out = List<Row>()
   for line in lines.split(',') {
-    if parser.parse(line) is some(event) { thinner.add(event, edit out) }
+    event = parser.parse(line) else continue
+    while thinner.release(event.at, edit out) {}
+    thinner.add(event)
   }
 
+  while thinner.release(none, edit out) {}
   thinner.finish(edit out)
   Format.tsv.text(out, parser.names).lines().map(line => line.replace("\t", " "))
 }

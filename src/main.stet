@@ -6,7 +6,7 @@ import ./output { Format }
 import ./policy { Limits }
 import ./rows { Row }
 import ./thinner { Thinner }
-import ./trace { Ticks }
+import ./trace { Names, Ticks }
 
 // Shrinks a scheduler trace by folding runs of brief calls into summaries.
 data Options {
@@ -40,16 +40,30 @@ fn thin(options: Options, print: fn([u8]) fails Failure) {
   input.each_line(line => {
     number += 1
     parsed = parser.parse(line) catch problem { fail Failure.bad_line(number, problem) }
-    if parsed is some(event) { thinner.add(event, edit ready) }
-    if not ready.is_empty() { print(options.format.text(ready, parser.names)) }
-    ready.clear()
+    event = parsed else return
+    while thinner.release(event.at, edit ready) {
+      print_rows(edit ready, options.format, parser.names, print)
+    }
+
+    thinner.add(event)
   }) catch io.Error(e) {
     fail Failure.read_failed(e)
   }
 
+  while thinner.release(none, edit ready) {
+    print_rows(edit ready, options.format, parser.names, print)
+  }
+
   thinner.finish(edit ready)
-  print(options.format.text(ready, parser.names))
+  print_rows(edit ready, options.format, parser.names, print)
   print(options.format.footer)
+}
+
+// Prints the rows, and leaves the list empty.
+fn print_rows(edit ready: List<Row>, format: Format, names: Names, print: fn([u8]) fails Failure) {
+  if ready.is_empty() { return }
+  print(format.text(ready, names))
+  ready.clear()
 }
 
 fn run(options: Options) {

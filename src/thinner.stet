@@ -1,21 +1,25 @@
 // Takes a trace's events in order, and gives out the thinned trace's rows.
 //
 // Each event waits in a rolling buffer until the trace is more than `before` ticks past it. So by
-// the time it's judged, every missed deadline that it could lead up to has been seen.
+// the time it's judged, every missed deadline that it could lead up to has been seen. Events leave
+// it one at a time, so that their rows can be printed and needn't pile up.
 import ./judge { Judge }
 import ./policy { Limits, Policy }
 import ./rows { Row }
 import ./rules
-import ./trace { Event }
+import ./trace { Event, Ticks }
 
-pub type Thinner { policy: Policy, waiting: Deque<Event> = Deque(), judge: Judge = Judge() }
+pub type Thinner {
+  policy: Policy,
+  reached: Ticks? = 0,  // how far the trace has got, or none once it has ended
+  waiting: Deque<Event> = Deque(),
+  judge: Judge = Judge(),
+}
   claim keeps_windows(@judge, @policy, @events())
 
   // Whatever has been judged is too early for the window of any miss that's still to come.
-  claim if @waiting.items().last() is some(latest) {
-    @judge.is_before(latest.at - @policy.limits.before) and (@policy.last_miss else 0) <= latest.at
-  } else {
-    @judge.events().is_empty() and @policy.last_miss is none
+  claim if @reached is some(time) {
+    @judge.is_before(time - @policy.limits.before) and (@policy.last_miss else 0) <= time
   }
 
 // Says that no missed deadline's window has had anything folded in it, or will have.
@@ -40,23 +44,34 @@ pub fn Thinner.new(limits: Limits) -> Thinner {
   Thinner { policy: Policy { limits } }
 }
 
-pub fn Thinner.add(edit self, event: Event, edit out: List<Row>) {
-  require if @waiting.last() is some(latest) { event.at >= latest.at }
-  claim @limits() == (old self).limits()
+// Judges the oldest event, or returns false if it still has to wait. `next` is the time of the next
+// event, or none if there are no more. Call it until it returns false, before `add` or `finish`.
+pub fn Thinner.release(edit self, next: Ticks?, edit out: List<Row>) -> Bool {
+  require if next is some(time) { @reached is some(earlier) and earlier <= time }
+  claim @limits() == (old self).limits() and @events() == (old self).events()
+  claim rows.puts_out((old self).written(), @written(), old out, out)
+
+  @reached = next
+  oldest = @due() else return false
+  _ = @waiting.pop_front()
+  @judge.apply(oldest, @policy, edit out)
+  true
+}
+
+// The oldest event, if it's too early for the window of any miss that's still to come.
+fn Thinner.due(self) -> Event? {
+  oldest = try @waiting.first()
+  if @reached is some(time) and time - oldest.at <= @policy.limits.before { return none }
+  oldest
+}
+
+pub fn Thinner.add(edit self, event: Event) {
+  // An event that was due would be judged as if it were in this one's window.
+  require @reached == event.at and @due() is none
+  claim @limits() == (old self).limits() and @written() == (old self).written()
 
   // The buffer hands on every event, once and in order.
   claim @events() == (old self).events() + [event]
-  claim rows.puts_out((old self).written(), @written(), old out, out)
-
-  // This comes first, since the events that it releases are too early for this one's window.
-  while @waiting.first() is some(oldest) and event.at - oldest.at > @policy.limits.before {
-    invariant @events() == (old self).events()
-    invariant keeps_windows(@judge, @policy, (old self).events())
-    invariant rows.puts_out(old @judge.written, @judge.written, old out, out)
-
-    _ = @waiting.pop_front()
-    @judge.apply(oldest, @policy, edit out)
-  }
 
   if event.action is :miss(_) { @policy.last_miss = event.at }
   @waiting.push_back(event)
@@ -64,19 +79,11 @@ pub fn Thinner.add(edit self, event: Event, edit out: List<Row>) {
 
 // Ends the trace. The claim is that the rules in NOTES.md hold of all the events and all the rows.
 pub fn Thinner.finish(take self, edit out: List<Row>) {
+  require @waiting.is_empty()
   claim (old out).is_prefix_of(out)
     and rules.all_hold(@events(), @limits(), @written() + out[old out.size..])
 
-  spec (events, written) = (@events(), @written())
-  var Thinner { policy, waiting, judge } = take self
-  while waiting.pop_front() is some(event) {
-    invariant judge.events() + waiting.items() == events
-    invariant keeps_windows(judge, policy, events)
-    invariant rows.puts_out(written, judge.written, old out, out)
-
-    judge.apply(event, policy, edit out)
-  }
-
-  prove judge.events() == events
+  prove @judge.events() == @events()
+  Thinner { policy, judge, .. } = take self
   judge.finish(proof_only(policy.limits), edit out)
 }
