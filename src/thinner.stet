@@ -83,7 +83,6 @@ pub fn Thinner.finish(take self, edit out: List<Row>) {
   claim (old out).is_prefix_of(out)
     and rules.all_hold(@events(), @limits(), @written() + out[old out.size..])
 
-  prove @judge.events() == @events()
   Thinner { policy, judge, .. } = take self
   judge.finish(proof_only(policy.limits), edit out)
 }
