@@ -51,6 +51,10 @@ pub fn Thinner.release(edit self, next: Ticks?, edit out: List<Row>) -> Bool {
   claim @limits() == (old self).limits() and @events() == (old self).events()
   claim rows.puts_out((old self).written(), @written(), old out, out)
 
+  // It judges one event at a time, and only stops when `add` or `finish` can be called.
+  claim @waiting.size == old @waiting.size - if result { 1 } else { 0 }
+  claim @reached == next and (result or @due() is none)
+
   @reached = next
   oldest = @due() else return false
   _ = @waiting.pop_front()
@@ -67,7 +71,7 @@ fn Thinner.due(self) -> Event? {
 
 pub fn Thinner.add(edit self, event: Event) {
   // An event that was due would be judged as if it were in this one's window.
-  require @reached == event.at and @due() is none
+  proved require @reached == event.at and @due() is none
   claim @limits() == (old self).limits() and @written() == (old self).written()
 
   // The buffer hands on every event, once and in order.
@@ -79,7 +83,7 @@ pub fn Thinner.add(edit self, event: Event) {
 
 // Ends the trace. The claim is that the rules in NOTES.md hold of all the events and all the rows.
 pub fn Thinner.finish(take self, edit out: List<Row>) {
-  require @waiting.is_empty()
+  proved require @waiting.is_empty()
   claim (old out).is_prefix_of(out)
     and rules.all_hold(@events(), @limits(), @written() + out[old out.size..])
 
