@@ -248,6 +248,12 @@ pub fn Scheduler.finish(edit self, edit out: List<Row>) {
     @finish_track(id, edit out)
   }
 
+  // These shorten the search for the claim about late calls.
+  prove every id: TrackId { (old self).late_of(id).is_prefix_of(@late_of(id)) }
+  prove every id: TrackId {
+    every frame in @late_of(id) { has_row(@rows_of(id), frame) }
+  }
+
   prove every id: TrackId { @activity_of(id) == before.activity_of(id).cut_off(old @now) }
 }
 
@@ -381,6 +387,7 @@ fn Scheduler.switch_to(edit self, task: TrackId, edit out: List<Row>) {
 
   // The unknown task's calls go on under its real name, where they can't be matched up.
   if @tracks.has(:unknown) { @cut_off(:unknown, edit out) }
+  prove @differs_only_on(old self, :unknown)  // This shortens the search.
 
   if @turn.task != :unknown or @turn.start < @now {
     write(edit @cpu_rows, edit out, Row {
