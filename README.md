@@ -34,16 +34,19 @@ The first of those prints this table, separated by tabs:
 | `--after TICKS` | 1000 | Fold nothing for this long after one. |
 | `--format NAME` | `tsv` | `json` writes Chrome's Trace Event Format, with a tick as a microsecond. |
 
-It holds only the last `--before` ticks of events, the open calls and the names, so a trace can be
-of any length. Ten million events (245 MB) took under a second and under 15 MB, or about 600 MB
-when `--before` covered them all.
+It holds only the last `--before` ticks of events, the open calls, the names and the line that it's
+reading, so a trace can be of any length. Ten million events (245 MB) took about a second and under
+15 MB, or about 300 MB when `--before` covered them all. Each task or interrupt takes under 1 KB
+more.
 
-It exits with 1 for a damaged line, 2 for a wrong option or input that can't be read, and 3 if output
-was lost. The output is then incomplete. To get past a damaged line, replace it with `TICK lost`.
+It exits with 1 for a damaged line, 2 for a wrong option or input that can't be read, and 3 if
+output was lost, or 141 if that's because a pipe was closed. The output is then incomplete. To get
+past a damaged line, replace it with `TICK lost`.
 
 ## The input
 Each line is one event on one processor. Ticks go from 0 to 2^63 - 1, and never backward. A name is
 the rest of its line, and may have spaces. Blank lines and those that begin with `#` are skipped.
+Lines end with LF or CR LF, and the last one needn't.
 
 | Line | Meaning |
 |-|-|
@@ -76,12 +79,16 @@ come out to be printed:
 - A call that's open when a deadline is missed has a row of its own, on whichever track it is,
   including `unknown`.
 - So has every call that touches the window around a missed deadline, and no summary touches one.
-- Every call is in just one row. A `call` has its function, start, end, `ticks` and `cut`. A `summary`
-  covers its calls, none of which is cut, and has their exact `count`, `nested` and `ticks`.
+- Every call is in just one row. A `call` has its function, start, end, `ticks` and `cut`. A
+  `summary` covers its calls, none of which is cut, and has their exact `count`, `nested` and
+  `ticks`.
 - Each `lost` has its `gap`, with the right ends and count, and no span reaches into one.
 
-src/rules.stet states the rules. Who ran, and which calls a trace has, is defined by src/replay.stet
-and src/activity.stet, so the proofs are only as right as those are.
+All of that is about what the events show. A call that a gap divides counts as two, each of them
+cut, and so does one that begins on `unknown` and ends after a switch. If an `irq` or an `iret` is
+missing, time can go to the wrong track (NOTES.md). src/rules.stet states the rules. Who ran, and
+which calls a trace has, is defined by src/replay.stet and src/activity.stet, so the proofs are only
+as right as those are.
 
 Only tested, mostly against a plain model on generated traces:
 - Reading the options and the lines, handing each event to the buffer, and printing the rows.
@@ -89,9 +96,11 @@ Only tested, mostly against a plain model on generated traces:
   folded nothing would keep all the rules above.
 - A summary's name and exact ends, each `own` taken by itself, the `miss` rows, and the `turn` rows,
   beyond their keeping apart from each other and from gaps.
-- That the JSON has the table's rows, in the same order. It hasn't been tried in a viewer.
-- That memory doesn't grow with the trace's length. test/memory.sh, which needs GNU time, compares
-  the peaks of a short trace and of one 50 times as long.
+- That the JSON has the table's rows, in the same order. It hasn't been tried in a viewer, and one
+  that reads numbers as floats will misplace spans whose ticks are above 2^53.
+- That memory doesn't grow with the trace's length, or as the buffer is emptied. test/memory.sh
+  needs GNU time, and is skipped without it.
+- That no kind of event is slowed by how many came before it (test/growth.sh).
 
 That time never runs backward, that no number overflows and that no index is out of range are
 checked at run time. The proofs say nothing of a run that such a check stops.
