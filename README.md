@@ -37,7 +37,8 @@ The first of those prints this table, separated by tabs:
 It holds only the last `--before` ticks of events, the open calls, the names and the line that it's
 reading, so a trace can be of any length. Ten million events (245 MB) took about a second and under
 15 MB, or about 300 MB when `--before` covered them all. Each task or interrupt takes under 1 KB
-more.
+more. The buffer has no limit in events, so a stuck clock makes it hold the whole trace, at about 30
+bytes an event.
 
 It exits with 1 for a damaged line, 2 for a wrong option or input that can't be read, and 3 if
 output was lost, or 141 if that's because a pipe was closed. The output is then incomplete. To get
@@ -46,7 +47,9 @@ past a damaged line, replace it with `TICK lost`.
 ## The input
 Each line is one event on one processor. Ticks go from 0 to 2^63 - 1, and never backward. A name is
 the rest of its line, and may have spaces. Blank lines and those that begin with `#` are skipped.
-Lines end with LF or CR LF, and the last one needn't.
+Lines end with LF or CR LF, and the last one needn't. So a last line that's cut short may be read as
+a shorter name: `500 miss con` is a miss of the task `con`. Lines that end with CR alone aren't
+read. Such a file is one line, which is refused, or is skipped as a comment if it begins with `#`.
 
 | Line | Meaning |
 |-|-|
