@@ -32,6 +32,7 @@ The first of those prints this table, separated by tabs:
 | `--brief TICKS` | 100 | Fold calls that run for fewer ticks than this. 0 folds nothing. |
 | `--before TICKS` | 10000 | Fold nothing, in any task, for this long before a missed deadline. |
 | `--after TICKS` | 1000 | Fold nothing for this long after one. |
+| `--slice TICKS` | 0 | Every multiple of this is an *edge*, and nothing is folded across one, so the rows show the load over time. A span may begin or end on an edge. 0 makes no edges. |
 | `--format NAME` | `tsv` | `json` writes Chrome's Trace Event Format, with a tick as a microsecond. |
 
 It holds only the last `--before` ticks of events, the open calls, the names and the line that it's

@@ -1,12 +1,20 @@
 // Generates traces, and options to thin them with.
 import random
-import ./model { Line }
+import ./model { Line, Model }
 
 pub type Few = Int where 0 <= it <= 12
 pub type Length = Int where 0 <= it <= 150
 
 // Out of every hundred lines, `damage` are of any kind at all, whether or not that makes sense.
-pub data Case { seed: u64, length: Length, damage: Few, brief: Few, before: Few, after: Few }
+pub data Case {
+  seed: u64,
+  length: Length,
+  damage: Few,
+  brief: Few,
+  before: Few,
+  after: Few,
+  slice: Few,
+}
 
 const words: List<Text> = ["enter", "exit", "switch", "irq", "iret", "miss", "lost"]
 
@@ -47,6 +55,11 @@ pub fn Case.lines(self) -> List<Line> {
   lines
 }
 
+pub fn Case.model(self) -> Model { Model(@lines(), @brief, @before, @after, @slice) }
+
+// Any one of the ways to turn off the case's options that are off by default.
+pub fn Case.with_each_option(self) -> Case { Case { ..self, slice: each(0, @slice) } }
+
 pub fn Case.text(self, separator: Str) -> Text { text_of(@lines(), separator) }
 
 pub fn text_of(lines: [Line], separator: Str) -> Text {
@@ -62,5 +75,6 @@ pub fn fixed_cases() -> List<Case> {
     brief: 6,
     before: 3,
     after: 3,
+    slice: 0,
   })
 }

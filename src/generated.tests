@@ -3,7 +3,7 @@ import ./cases { Case, fixed_cases, text_of }
 import ./helpers { thin }
 import ./model { Line, Model }
 
-fn Case.thinned(self) -> List<Text> { thin(@text(","), @brief, @before, @after) }
+fn Case.thinned(self) -> List<Text> { thin(@text(","), @brief, @before, @after, @slice) }
 
 // A row of the output, with 0 for a dash.
 data Printed { kind: Text, track: Text, start: Int, end: Int, ticks: Int, own: Int, calls: Int }
@@ -24,18 +24,21 @@ fn Case.printed(self) -> List<Printed> {
   })
 }
 
-test "the rows are the model's" (case: Case) {
-  expect case.thinned().sorted() == Model(case.lines(), case.brief, case.before, case.after).rows()
+test "the rows are the model's" (drawn: Case) {
+  case = drawn.with_each_option()
+  expect case.thinned().sorted() == case.model().rows()
 }
 
 // The proofs say nothing of a run that panics, as one would if a sum of ticks overflowed.
-test "the rows are the model's when the ticks are huge" (case: Case) {
-  scale =
-    Int.max_value() / ((case.lines().last()?.at else 0) + case.brief + case.before + case.after + 1)
+test "the rows are the model's when the ticks are huge" (drawn: Case) {
+  case = drawn.with_each_option()
+  longest = (case.lines().last()?.at else 0) + case.brief + case.before + case.after
+  scale = Int.max_value() / (max(longest, case.slice) + 1)
   lines = case.lines().map(line => Line { ..line, at: line.at * scale })
   (brief, before, after) = (case.brief * scale, case.before * scale, case.after * scale)
-  expect thin(text_of(lines, ","), brief, before, after).sorted()
-    == Model(lines, brief, before, after).rows()
+  slice = case.slice * scale
+  expect thin(text_of(lines, ","), brief, before, after, slice).sorted()
+    == Model(lines, brief, before, after, slice).rows()
 }
 
 test "thinning changes no track's ticks, and loses no call" (case: Case) {
@@ -73,6 +76,12 @@ test "no summary touches a missed deadline's window" (case: Case) {
   summaries = case.printed().filter(row => row.kind == "summary")
   for miss in case.lines().filter(line => line.word == "miss") {
     expect summaries.all(row => row.end < miss.at - case.before or row.start > miss.at + case.after)
+  }
+}
+
+test "no summary crosses an edge" (case: Case) {
+  for row in case.printed().filter(row => row.kind == "summary") {
+    for tick in row.start + 1..row.end { expect case.slice == 0 or tick % case.slice != 0 }
   }
 }
 

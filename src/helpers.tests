@@ -5,8 +5,15 @@ import ./thinner { Thinner }
 import ./trace
 
 // Thins a trace whose lines are separated by commas. Returns its rows, with spaces for tabs.
-pub fn thin(lines: Str, brief: Int = 0, before: Int = 0, after: Int = 0) -> List<Text> {
-  var parser = trace.Parser(), thinner = Thinner(Limits { brief, before, after }), out = List<Row>()
+pub fn thin(
+  lines: Str,
+  brief: Int = 0,
+  before: Int = 0,
+  after: Int = 0,
+  slice: Int = 0,
+) -> List<Text> {
+  var thinner = Thinner(Limits { brief, before, after, slice })
+  var parser = trace.Parser(), out = List<Row>()
   for line in lines.split(',') {
     event = parser.parse(line) else continue
     while thinner.release(event.at, edit out) {}
@@ -19,7 +26,13 @@ pub fn thin(lines: Str, brief: Int = 0, before: Int = 0, after: Int = 0) -> List
 }
 
 // The same, without the turns and totals.
-pub fn spans(lines: Str, brief: Int = 0, before: Int = 0, after: Int = 0) -> List<Text> {
-  thin(lines, brief, before, after)
+pub fn spans(
+  lines: Str,
+  brief: Int = 0,
+  before: Int = 0,
+  after: Int = 0,
+  slice: Int = 0,
+) -> List<Text> {
+  thin(lines, brief, before, after, slice)
     .filter(row => not row.starts_with("turn") and not row.starts_with("total"))
 }

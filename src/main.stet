@@ -14,6 +14,7 @@ data Options {
   brief: Ticks = 100,      // fold calls that run for fewer ticks than this
   before: Ticks = 10_000,  // fold nothing for this long before a missed deadline
   after: Ticks = 1_000,    // fold nothing for this long after one
+  slice: Ticks = 0,        // fold nothing across a multiple of this, unless it's 0
   format: Format = :tsv,   // a table, or JSON for a trace viewer
 }
 
@@ -22,6 +23,7 @@ Options is cli.Cli {
   brief as "--brief TICKS",
   before as "--before TICKS",
   after as "--after TICKS",
+  slice as "--slice TICKS",
   format as "--format"
 }
 
@@ -31,8 +33,8 @@ type Failure =
   | write_failed(io.Error)
 
 fn thin(options: Options, print: fn([u8]) fails Failure) {
-  var thinner =
-    Thinner(Limits { brief: options.brief, before: options.before, after: options.after })
+  Options { brief, before, after, slice, .. } = options
+  var thinner = Thinner(Limits { brief, before, after, slice })
   var parser = trace.Parser(), ready = List<Row>(), number = 0
   input = io.reader_or_stdin(options.file?.path()) catch e { fail Failure.read_failed(e) }
   print(options.format.header)

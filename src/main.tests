@@ -2,7 +2,6 @@
 import json
 import server/scenarios { CommandResult, run_command, start_command }
 import ./cases { Case, fixed_cases }
-import ./model { Model }
 import ./viewer { rows_from_json }
 
 fn with_tool(scene: fn()) {
@@ -23,6 +22,15 @@ test "a missing file or a wrong option exits with 2" with scenarios {
     expect run_command("x")
       == CommandResult { exit_code: 2, stderr: "thin-trace: \"x\": no such file or folder\n" }
     expect run_command(each("--nothing", "--brief -1", "--brief soon")).exit_code == 2
+  })
+}
+
+test "a length of time has to be a whole number of ticks" with scenarios {
+  option = each("--brief", "--slice")
+  value = each("-1", "soon", "1.5", "9223372036854775808")
+  with_tool(() => {
+    result = run_command("{option} {value}", input: "0 switch a\n")
+    expect result.exit_code == 2 and result.stdout.is_empty() and result.stderr.contains(option)
   })
 }
 
@@ -96,7 +104,8 @@ test "--format json writes every kind of row for a viewer" with scenarios {
 
 // Runs a case in both formats, and returns the rows that they agree on, with spaces for tabs.
 fn rows_in_both_formats(case: Case) -> List<Text> {
-  options = "--brief {case.brief} --before {case.before} --after {case.after}"
+  options =
+    "--brief {case.brief} --before {case.before} --after {case.after} " + "--slice {case.slice}"
   as_table = run_command(options, input: case.text("\n"))
   as_json = run_command("{options} --format json", input: case.text("\n"))
   expect as_table.exit_code == 0 and as_json.exit_code == 0
@@ -107,7 +116,7 @@ fn rows_in_both_formats(case: Case) -> List<Text> {
 }
 
 test "the table and the JSON both have the model's rows" (case: Case) with scenarios {
-  expected = Model(case.lines(), case.brief, case.before, case.after).rows()
+  expected = case.model().rows()
   with_tool(() => { expect rows_in_both_formats(case).sorted() == expected })
 }
 

@@ -93,10 +93,10 @@ fn duration(lines: [Line], i: Int) -> Int {
   if i == 0 { 0 } else { lines[i].at - lines[i - 1].at }
 }
 
-pub type Model { lines: List<Line>, state: Replay, brief: Int, before: Int, after: Int }
+pub type Model { lines: List<Line>, state: Replay, brief: Int, before: Int, after: Int, slice: Int }
 
-pub fn Model.new(lines: [Line], brief: Int, before: Int, after: Int) -> Model {
-  Model { lines, state: replay(lines), brief, before, after }
+pub fn Model.new(lines: [Line], brief: Int, before: Int, after: Int, slice: Int) -> Model {
+  Model { lines, state: replay(lines), brief, before, after, slice }
 }
 
 fn Model.ticks(self, span: Span) -> Int {
@@ -116,6 +116,15 @@ fn Model.touches_window(self, from: Int, to: Int) -> Bool {
   })
 }
 
+// Says whether its first tick and its last are in different slices.
+fn Model.crosses_edge(self, from: Int, to: Int) -> Bool {
+  @slice > 0 and @lines[from].at / @slice < (@lines[to].at - 1) / @slice
+}
+
+fn Model.can_hide(self, from: Int, to: Int) -> Bool {
+  not @touches_window(from, to) and not @crosses_edge(from, to)
+}
+
 fn Model.place(self, span: Span) -> Text {
   "{span.track} {@lines[span.from].at} {@lines[span.to].at} {@ticks(span)}"
 }
@@ -127,7 +136,7 @@ fn Model.tree(self) -> List<Node> {
   calls = @state.calls
   var nodes = List.filled(calls.size, Node {})
   for i, call in calls {
-    if call.cut != "-" or @ticks(call) >= @brief or @touches_window(call.from, call.to) {
+    if call.cut != "-" or @ticks(call) >= @brief or not @can_hide(call.from, call.to) {
       nodes[i].is_kept = true
     }
 
@@ -148,7 +157,7 @@ fn Model.can_join(self, earlier: Span, later: Span) -> Bool {
     line.word == "lost" or (line.word == "switch" and later.track == "unknown")
   })
 
-  not is_broken and not @touches_window(earlier.from, later.to)
+  not is_broken and @can_hide(earlier.from, later.to)
 }
 
 fn Model.track_rows(self, track: Str, nodes: [Node]) -> List<Text> {

@@ -7,6 +7,7 @@ pub data Limits {
   brief: Ticks,   // a call is brief if it runs for fewer ticks than this
   before: Ticks,  // how long before a miss its window opens
   after: Ticks,   // and how long after it the window closes
+  slice: Ticks,   // every multiple of this is an edge, and 0 means that there are none
 }
 
 pub spec fn Limits.window(self, miss: Int) -> Period {
@@ -24,6 +25,11 @@ pub fn Policy.is_brief(self, ticks: Ticks) -> Bool { ticks < @limits.brief }
 // Says whether any window touches the time from `start` to the event that's being judged.
 pub fn Policy.has_window_since(self, start: Ticks) -> Bool {
   @last_miss is some(miss) and start - miss <= @limits.after
+}
+
+// Says whether an edge lies strictly between two times.
+pub fn Policy.has_edge_between(self, start: Ticks, end: Ticks) -> Bool {
+  @limits.slice > 0 and @limits.slice - start % @limits.slice < end - start
 }
 
 // Says that a window closes no later than the latest one, so `has_window_since` allows for it.

@@ -257,7 +257,12 @@ pub fn Track.exit(edit self, callee: Callee, policy: Policy, edit out: List<Row>
       @write_call(:end, edit out)
     }
 
-    if @can_fold(policy) { @fold_call() } else { @write_call(none, edit out) }
+    if @can_fold(policy) {
+      if @begins_slice(policy) { @write_runs_to(@open.size - 1, edit out) }
+      @fold_call()
+    } else {
+      @write_call(none, edit out)
+    }
   } else if @open.is_empty() {
     @exit_earlier_call(callee, edit out)
   } else {
@@ -346,6 +351,16 @@ fn Track.can_fold(self, policy: Policy) -> Bool {
   @open.size > @kept
     and policy.is_brief(@ticks - frame.ticks_at_start)
     and not policy.has_window_since(frame.start)
+    and not policy.has_edge_between(frame.start, @now)
+}
+
+// Says whether the innermost call would take its caller's run across an edge. That isn't known
+// until it exits, as one that begins on an edge may have no length. If so, its callers all cross
+// that edge, so they're kept.
+fn Track.begins_slice(self, policy: Policy) -> Bool {
+  @runs.last_where(run => run.depth < @open.size) is some(run)
+    and run.depth == @open.size - 1
+    and policy.has_edge_between(run.start, @now)
 }
 
 // Ends the innermost call, and adds it, with all the calls that it made, to its caller's run.
@@ -394,7 +409,13 @@ fn Track.write_runs(edit self, edit out: List<Row>) {
     if (old self).has_folded_outside(window) { @avoids(window) }
   }
 
-  for i, run in @runs {
+  @write_runs_to(@open.size, edit out)
+}
+
+// Writes the runs that are no deeper than this, and keeps the calls that are around them.
+fn Track.write_runs_to(edit self, depth: Size, edit out: List<Row>) {
+  count = @runs.find_where(run => run.depth > depth) else @runs.size
+  for i, run in @runs[..count] {
     invariant puts_out(old self, self, old out, out)
     invariant @written == old @written + @runs[..i].map(each_run => each_run.row(@id))
     invariant rules.account_for(
@@ -411,9 +432,9 @@ fn Track.write_runs(edit self, edit out: List<Row>) {
     write(edit @written, edit out, run.row(@id))
   }
 
-  @runs.clear()
-  @reported = proof_only(@activity.ended)
-  @kept = @open.size
+  @reported = proof_only(@reported + @runs[..count].flat_map(run => run.calls))
+  @runs.remove_range(0, count)
+  @kept = depth
 }
 
 // Ends the innermost call, and gives it a row of its own.
