@@ -29,7 +29,7 @@ pub type Judge {
       }
   }
   claim if @scheduler is some(started) { started.has_right_handlers() }
-  claim if @scheduler is some(started) { started.gaps == gaps_in(started.applied) }
+  claim if @scheduler is some(started) { started.cpu.gaps == gaps_in(started.applied) }
 
 pub spec fn Judge.events(self) -> [Event] {
   if @scheduler is some(started) { started.applied } else { [] }

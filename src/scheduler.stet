@@ -1,19 +1,17 @@
 // Follows who has the processor, and hands each event and each tick to that one's track.
 import ./activity { Activity, Period, running_ticks }
+import ./cpu_track { CpuTrack }
 import ./policy { Policy }
 import ./replay { Processor }
-import ./rows { Callee, Row, TrackId, are_apart, gaps_among, nest_properly, on_track, write }
+import ./rows { Callee, Row, TrackId, are_apart, on_track }
 import ./rules
-import ./trace { Event, Ticks }
+import ./trace { Event, Name, Ticks }
 import ./track { Frame, Track, has_row }
-
-// A task's time from one switch to the next.
-data Turn { task: TrackId, start: Ticks, ticks: Ticks = 0 }
 
 pub type Scheduler {
   now: Ticks,
   since: Ticks,  // the start of the trace, or the end of the last gap
-  turn: Turn,
+  pub readonly cpu: CpuTrack,
   interrupts: List<TrackId> = [],  // those being handled, with the innermost last
   tracks: Map<TrackId, Track> = Map(),
 
@@ -24,12 +22,8 @@ pub type Scheduler {
 
   // Every event so far.
   pub readonly applied: ProofOnly<List<Event>> = proof_only([]),
-
-  // Every turn and gap that has been put out, and the gaps alone.
-  cpu_rows: ProofOnly<List<Row>> = proof_only([]),
-  pub readonly gaps: ProofOnly<List<Row>> = proof_only([]),
 }
-  claim @turn.task is :unknown | :task(_)
+  claim @since <= @cpu.turn.start <= @now
   claim every id in @interrupts { id is :interrupt(_) }
   claim every id, track in @tracks { track.id == id and id != :cpu }
   claim every _, track in @tracks { track.now <= @now }
@@ -37,26 +31,18 @@ pub type Scheduler {
     every i in 0..j { @interrupts[i] != @interrupts[j] }
   }
 
-  // Turns and gaps follow one another.
-  claim nest_properly(@cpu_rows)
-  claim @since <= @turn.start <= @now
-  claim every row in @cpu_rows {
-    row.end <= @turn.start and row.detail is :turn(_, _) | :gap(_)
-  }
-
   // A track that's in use knows of every gap, and any other has done nothing since the last one.
-  claim @gaps == gaps_among(@cpu_rows) and are_apart(@cpu_rows, @gaps)
-  claim every gap in @gaps { gap.end <= @since }
+  claim every gap in @cpu.gaps { gap.end <= @since }
   claim @stretch > 0
   claim every id in @in_use { @tracks.get(id)?.stretch == @stretch }
   claim every id, track in @tracks {
     if track.stretch == @stretch {
-      @in_use.has(id) and track.since() == @since and track.gaps == @gaps
+      @in_use.has(id) and track.since() == @since and track.gaps == @cpu.gaps
     } else {
       track.stretch < @stretch
         and track.is_idle()
         and track.now <= @since
-        and are_apart(track.written, @gaps)
+        and are_apart(track.written, @cpu.gaps)
     }
   }
 
@@ -85,7 +71,7 @@ spec fn Scheduler.late_of(self, id: TrackId) -> [Frame] {
 }
 
 pub spec fn Scheduler.processor(self) -> Processor {
-  Processor { now: @now, since: @since, task: @turn.task, interrupts: @interrupts }
+  Processor { now: @now, since: @since, task: @cpu.turn.task, interrupts: @interrupts }
 }
 
 pub spec fn Scheduler.activity_of(self, id: TrackId) -> Activity {
@@ -116,7 +102,7 @@ spec fn Scheduler.has_cut_off(self, before: Scheduler, ids: [TrackId]) -> Bool {
 }
 
 pub spec fn Scheduler.rows_of(self, id: TrackId) -> [Row] {
-  if id == :cpu { return @cpu_rows }
+  if id == :cpu { return @cpu.written }
   if @tracks.get(id) is some(track) { track.written } else { [] }
 }
 
@@ -144,7 +130,7 @@ proof fn puts_out_in_turn(
 }
 
 pub fn Scheduler.new(start: Ticks) -> Scheduler {
-  Scheduler { now: start, since: start, turn: Turn { task: :unknown, start } }
+  Scheduler { now: start, since: start, cpu: CpuTrack(start) }
 }
 
 pub fn Scheduler.apply(edit self, event: Event, policy: Policy, edit out: List<Row>) {
@@ -158,7 +144,7 @@ pub fn Scheduler.apply(edit self, event: Event, policy: Policy, edit out: List<R
 
   // It does what the event means.
   claim @processor() == (old self).processor().after(event)
-  claim @gaps == old @gaps + replay.gap_before(event, old @now)
+  claim @cpu.gaps == old @cpu.gaps + replay.gap_before(event, old @now)
   claim every id: TrackId {
     @activity_of(id) == replay.step((old self).activity_of(id), id, (old self).processor(), event)
   }
@@ -188,7 +174,7 @@ inline fn Scheduler.act(edit self, event: Event, policy: Policy, edit out: List<
   claim @has_ticks_of(old self)
   claim puts_out(old self, self, old out, out)
   claim @processor() == (old self).processor().after(event)
-  claim @gaps == old @gaps + replay.gap_before(event, old @now)
+  claim @cpu.gaps == old @cpu.gaps + replay.gap_before(event, old @now)
   claim every id: TrackId {
     @activity_of(id) == replay.act((old self).activity_of(id), id, (old self).processor(), event)
   }
@@ -204,7 +190,7 @@ inline fn Scheduler.act(edit self, event: Event, policy: Policy, edit out: List<
   match event.action {
     :enter(name) => @enter(@running(), :function(name), policy, edit out)
     :exit(name) => @exit(@running(), :function(name), policy, edit out)
-    :switch(task) => @switch_to(:task(task), edit out)
+    :switch(task) => @switch_to(task, edit out)
     :irq(name) => @begin_interrupt(:interrupt(name), policy, edit out)
     :iret(name) => @end_interrupt(:interrupt(name), policy, edit out)
     :miss(task) => @miss(:task(task), edit out)
@@ -235,7 +221,7 @@ pub fn Scheduler.finish(edit self, edit out: List<Row>) {
     }
   }
 
-  @switch_to(:unknown, edit out)
+  @cut_off_turn(edit out)
   spec before = self
   ids = @tracks.keys()
   for i, id in ids {
@@ -281,7 +267,7 @@ spec fn Scheduler.has_ticks_of(self, other: Scheduler) -> Bool {
   every id: TrackId { @ticks_of(id) == other.ticks_of(id) }
 }
 
-fn Scheduler.running(self) -> TrackId { @interrupts.last() else @turn.task }
+fn Scheduler.running(self) -> TrackId { @interrupts.last() else @cpu.turn.task }
 
 fn Scheduler.is_handling(self, id: TrackId) -> Bool {
   claim result == @activity_of(id).is_in(:handler)
@@ -293,7 +279,7 @@ fn Scheduler.is_handling(self, id: TrackId) -> Bool {
 fn Scheduler.track(edit self, id: TrackId) -> edit Track {
   edit track = @tracks.get_or_insert_by(id, () => Track(id))
   if track.stretch != @stretch {
-    track.begin_stretch(@stretch, @since, @gaps)
+    track.begin_stretch(@stretch, @since, @cpu.gaps)
     @in_use.push(id)
   }
 
@@ -314,7 +300,7 @@ fn Scheduler.run_until(edit self, at: Ticks) {
   if elapsed == 0 { return }
 
   @track(@running()).run_until(at)
-  if @interrupts.is_empty() { @turn.ticks += elapsed }
+  if @interrupts.is_empty() { @cpu.run_for(elapsed) }
   @now = at
 }
 
@@ -378,8 +364,7 @@ fn Scheduler.cut_off(edit self, id: TrackId, edit out: List<Row>) {
   @track(id).cut_off(edit out)
 }
 
-fn Scheduler.switch_to(edit self, task: TrackId, edit out: List<Row>) {
-  proved require task is :unknown | :task(_)
+fn Scheduler.switch_to(edit self, task: Name, edit out: List<Row>) {
   claim @has_ticks_of(old self)
   claim puts_out(old self, self, old out, out)
   claim @differs_only_on(old self, :unknown)
@@ -389,18 +374,19 @@ fn Scheduler.switch_to(edit self, task: TrackId, edit out: List<Row>) {
   if @tracks.has(:unknown) { @cut_off(:unknown, edit out) }
   prove @differs_only_on(old self, :unknown)  // This shortens the search.
 
-  if @turn.task != :unknown or @turn.start < @now {
-    write(edit @cpu_rows, edit out, Row {
-      track: :cpu,
-      start: @turn.start,
-      end: @now,
-      detail: :turn(@turn.task, @turn.ticks),
-    })
-  }
+  @cpu.switch_to(task, @now, edit out)
+  _ = @track(:task(task))  // Even a task that runs for no time has a total.
+}
 
-  // Even a task that runs for no time has a total.
-  if task != :unknown { _ = @track(task) }
-  @turn = Turn { task, start: @now }
+// Ends the turn at a gap, or at the end of the trace.
+fn Scheduler.cut_off_turn(edit self, edit out: List<Row>) {
+  claim @has_ticks_of(old self)
+  claim puts_out(old self, self, old out, out)
+  claim @differs_only_on(old self, :unknown)
+  claim @activity_of(:unknown) == (old self).activity_of(:unknown).cut_off(@now)
+
+  if @tracks.has(:unknown) { @cut_off(:unknown, edit out) }
+  @cpu.cut_off(@now, edit out)
 }
 
 fn Scheduler.begin_interrupt(edit self, id: TrackId, policy: Policy, edit out: List<Row>) {
@@ -504,9 +490,9 @@ fn Scheduler.skip_gap(edit self, end: Ticks, lost: Int?, edit out: List<Row>) {
     @activity_of(id) == (old self).activity_of(id).cut_off(old @now)
   }
 
-  claim @gaps == old @gaps + [Row { track: :cpu, start: old @now, end, detail: :gap(lost) }]
+  claim @cpu.gaps == old @cpu.gaps + [Row { track: :cpu, start: old @now, end, detail: :gap(lost) }]
 
-  @switch_to(:unknown, edit out)
+  @cut_off_turn(edit out)
   spec before = self
   ids = copy @in_use
   for i, id in ids {
@@ -520,13 +506,9 @@ fn Scheduler.skip_gap(edit self, end: Ticks, lost: Int?, edit out: List<Row>) {
   }
 
   spec (idle, out_before) = (self, out)
-  gap = Row { track: :cpu, start: @now, end, detail: :gap(lost) }
-  write(edit @cpu_rows, edit out, gap)
-  @gaps = proof_only(@gaps + [gap])
-
+  @cpu.skip_gap(end, lost, edit out)
   @now = end
   @since = end
-  @turn.start = end
   @interrupts.clear()
   @stretch += 1
   @in_use.clear()
