@@ -32,6 +32,7 @@ The first of those prints this table, separated by tabs:
 | `--brief TICKS` | 100 | Fold calls that run for fewer ticks than this. 0 folds nothing. |
 | `--before TICKS` | 10000 | Fold nothing, in any task, for this long before a missed deadline. |
 | `--after TICKS` | 1000 | Fold nothing for this long after one. |
+| `--turns TICKS` | 0 | Fold turns that run for fewer ticks than this. 0 folds none. |
 | `--slice TICKS` | 0 | Every multiple of this is an *edge*, and nothing is folded across one, so the rows show the load over time. A span may begin or end on an edge. 0 makes no edges. |
 | `--format NAME` | `tsv` | `json` writes Chrome's Trace Event Format, with a tick as a microsecond. |
 
@@ -69,9 +70,15 @@ a gap, the running task is `unknown` until the next switch.
 | `call` | A call that was kept. `ticks` is its running time, and `own` is that without its callees'. `cut` names an end that the trace didn't show. |
 | `summary` | `count` brief calls in a row, with `nested` more inside them. `ticks` is their running time. It has a name if those `count` calls share one. |
 | `turn` | A task's time from one switch to the next. `ticks` leaves out interrupts. |
+| `turns` | `count` brief turns in a row, and the sum of their `ticks`. |
+| `share` | One task's `ticks` and `count` of turns in the `turns` row above it, with the most ticks first. It isn't a span, and in JSON it's one of that row's arguments. |
 | `miss` | A missed deadline. |
 | `gap` | Lost events, and their `count` if it's known. Every open call is cut off at a gap. |
 | `total` | A track's running time. `own` is the part outside any call, so the track's `own` column adds up to it. |
+
+A turn is never folded if it's `unknown`'s, is ended by a gap or the end of the trace, touches the
+window around a missed deadline or crosses an edge. A run of turns keeps its `turn` rows unless
+folding it would take fewer.
 
 ## What's proved, and what's tested
 Proved, for any events and options, from the events that go into the rolling buffer to the rows that

@@ -26,6 +26,15 @@ pub fn add_row(edit text: Text, row: Row, names: Names) {
       add_span(edit text, row, "summary", title, args)
     }
     :turn(task, ticks) => add_span(edit text, row, "turn", task.label(names), "\"ticks\":{ticks}")
+    :turns(turns) => {
+      shares = turns.shares.map(share => {
+        name = json.quote(share.task.label(names))
+        "{name}:\{\"ticks\":{share.ticks},\"count\":{share.count}}"
+      })
+
+      args = "\"ticks\":{turns.ticks},\"count\":{turns.count},\"shares\":\{{shares.join(",")}}"
+      add_span(edit text, row, "turns", "{turns.count} brief turns", args)
+    }
     :gap(lost) => {
       events = if lost is some(count) { count.with_noun("event", "events") } else { "events" }
       add_span(edit text, row, "gap", "GAP: {events} lost", "")

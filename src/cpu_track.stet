@@ -1,12 +1,15 @@
 // The track that shows whose turn it is, and the gaps.
-import ./rows { Row, TrackId, are_apart, gaps_among, nest_properly, write }
+//
+// A turn is judged when it ends. A brief one joins the run before it, which waits here until a turn
+// comes that can't join it.
+import ./policy { Policy }
+import ./rows { Row, are_apart, gaps_among, nest_properly, write }
 import ./trace { Name, Ticks }
-
-// A task's time from one switch to the next.
-pub data Turn { task: TrackId, start: Ticks, ticks: Ticks = 0 }
+import ./turns { Turn, TurnRun }
 
 pub type CpuTrack {
   pub readonly turn: Turn,  // the one that hasn't ended yet
+  run: TurnRun? = none,
 
   // Every row that this track has put out, and the gaps alone.
   pub readonly written: ProofOnly<List<Row>> = proof_only([]),
@@ -24,12 +27,27 @@ pub fn CpuTrack.new(start: Ticks) -> CpuTrack { CpuTrack { turn: Turn { task: :u
 // Counts time in which no interrupt had the processor.
 pub fn CpuTrack.run_for(edit self, ticks: Ticks) { @turn.ticks += ticks }
 
-pub fn CpuTrack.switch_to(edit self, task: Name, now: Ticks, edit out: List<Row>) {
+pub fn CpuTrack.switch_to(edit self, task: Name, now: Ticks, policy: Policy, edit out: List<Row>) {
   proved require @turn.start <= now
   claim rows.puts_out(old @written, @written, old out, out)
 
-  @cut_off(now, edit out)
+  if @can_fold(now, policy) {
+    if @run is some(run) and policy.has_edge_between(run.start, now) { @write_run(edit out) }
+    if @run is none { @run = TurnRun(@turn.start) }
+    if edit @run is some(run) { run.add(@turn, now) }
+  } else {
+    @cut_off(now, edit out)
+  }
+
   @turn = Turn { task: :task(task), start: now }
+}
+
+// Says whether the turn would be folded if a switch ended it now.
+fn CpuTrack.can_fold(self, now: Ticks, policy: Policy) -> Bool {
+  policy.is_brief_turn(@turn.ticks)
+    and @turn.task != :unknown
+    and not policy.has_window_since(@turn.start)
+    and not policy.has_edge_between(@turn.start, now)
 }
 
 // Gives the turn a row of its own. The task is then unknown.
@@ -38,6 +56,7 @@ pub fn CpuTrack.cut_off(edit self, now: Ticks, edit out: List<Row>) {
   claim rows.puts_out(old @written, @written, old out, out)
   claim @turn == Turn { task: :unknown, start: now }
 
+  @write_run(edit out)
   if @turn.task != :unknown or @turn.start < now { write(edit @written, edit out, @turn.row(now)) }
   @turn = Turn { task: :unknown, start: now }
 }
@@ -48,11 +67,14 @@ pub fn CpuTrack.skip_gap(edit self, end: Ticks, lost: Int?, edit out: List<Row>)
   claim rows.puts_out(old @written, @written, old out, out)
 
   gap = Row { track: :cpu, start: @turn.start, end, detail: :gap(lost) }
-  write(edit @written, edit out, gap)
   @gaps = proof_only(@gaps + [gap])
+  write(edit @written, edit out, gap)
   @turn.start = end
 }
 
-fn Turn.row(self, end: Ticks) -> Row {
-  Row { track: :cpu, start: @start, end, detail: :turn(@task, @ticks) }
+fn CpuTrack.write_run(edit self, edit out: List<Row>) {
+  run = @run.take() else return
+  run_rows = run.rows()
+  @written = proof_only(@written + run_rows)
+  out.append(run_rows)
 }

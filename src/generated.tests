@@ -3,7 +3,7 @@ import ./cases { Case, fixed_cases, text_of }
 import ./helpers { thin }
 import ./model { Line, Model }
 
-fn Case.thinned(self) -> List<Text> { thin(@text(","), @brief, @before, @after, @slice) }
+fn Case.thinned(self) -> List<Text> { thin(@text(","), @brief, @before, @after, slice: @slice) }
 
 // A row of the output, with 0 for a dash.
 data Printed { kind: Text, track: Text, start: Int, end: Int, ticks: Int, own: Int, calls: Int }
@@ -37,7 +37,7 @@ test "the rows are the model's when the ticks are huge" (drawn: Case) {
   lines = case.lines().map(line => Line { ..line, at: line.at * scale })
   (brief, before, after) = (case.brief * scale, case.before * scale, case.after * scale)
   slice = case.slice * scale
-  expect thin(text_of(lines, ","), brief, before, after, slice).sorted()
+  expect thin(text_of(lines, ","), brief, before, after, slice: slice).sorted()
     == Model(lines, brief, before, after, slice).rows()
 }
 

@@ -10,9 +10,10 @@ pub fn thin(
   brief: Int = 0,
   before: Int = 0,
   after: Int = 0,
+  turns: Int = 0,
   slice: Int = 0,
 ) -> List<Text> {
-  var thinner = Thinner(Limits { brief, before, after, slice })
+  var thinner = Thinner(Limits { brief, before, after, turns, slice })
   var parser = trace.Parser(), out = List<Row>()
   for line in lines.split(',') {
     event = parser.parse(line) else continue
@@ -33,6 +34,6 @@ pub fn spans(
   after: Int = 0,
   slice: Int = 0,
 ) -> List<Text> {
-  thin(lines, brief, before, after, slice)
+  thin(lines, brief, before, after, slice: slice)
     .filter(row => not row.starts_with("turn") and not row.starts_with("total"))
 }

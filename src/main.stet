@@ -14,6 +14,7 @@ data Options {
   brief: Ticks = 100,      // fold calls that run for fewer ticks than this
   before: Ticks = 10_000,  // fold nothing for this long before a missed deadline
   after: Ticks = 1_000,    // fold nothing for this long after one
+  turns: Ticks = 0,        // fold turns that run for fewer ticks than this
   slice: Ticks = 0,        // fold nothing across a multiple of this, unless it's 0
   format: Format = :tsv,   // a table, or JSON for a trace viewer
 }
@@ -23,6 +24,7 @@ Options is cli.Cli {
   brief as "--brief TICKS",
   before as "--before TICKS",
   after as "--after TICKS",
+  turns as "--turns TICKS",
   slice as "--slice TICKS",
   format as "--format"
 }
@@ -33,8 +35,8 @@ type Failure =
   | write_failed(io.Error)
 
 fn thin(options: Options, print: fn([u8]) fails Failure) {
-  Options { brief, before, after, slice, .. } = options
-  var thinner = Thinner(Limits { brief, before, after, slice })
+  Options { brief, before, after, turns, slice, .. } = options
+  var thinner = Thinner(Limits { brief, before, after, turns, slice })
   var parser = trace.Parser(), ready = List<Row>(), number = 0
   input = io.reader_or_stdin(options.file?.path()) catch e { fail Failure.read_failed(e) }
   print(options.format.header)

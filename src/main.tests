@@ -26,7 +26,7 @@ test "a missing file or a wrong option exits with 2" with scenarios {
 }
 
 test "a length of time has to be a whole number of ticks" with scenarios {
-  option = each("--brief", "--slice")
+  option = each("--brief", "--turns", "--slice")
   value = each("-1", "soon", "1.5", "9223372036854775808")
   with_tool(() => {
     result = run_command("{option} {value}", input: "0 switch a\n")
@@ -99,6 +99,33 @@ test "--format json writes every kind of row for a viewer" with scenarios {
     expect stdout == expected.join("\n") + "\n"
     _ = json.parse(stdout)
     _ = json.parse(run_command("--format json", input: "").stdout)
+  })
+}
+
+test "in JSON, a run of turns is one span, with its shares as arguments" with scenarios {
+  input = "0 switch a\n4 switch b\n8 switch a\n12 switch b\n16 switch a\n20 switch b\n"
+  expected = [
+    `{"traceEvents":[`,
+    `{"ph":"M","pid":1,"tid":1,"name":"thread_name","args":{"name":"cpu"}},`,
+    `{"ph":"X","pid":1,"tid":1,"name":"5 brief turns","cat":"turns","ts":0,"dur":20,`
+      + `"args":{"ticks":20,"count":5,`
+      + `"shares":{"task:a":{"ticks":12,"count":3},"task:b":{"ticks":8,"count":2}}}},`,
+    `{"ph":"X","pid":1,"tid":1,"name":"task:b","cat":"turn","ts":20,"dur":0,"args":{"ticks":0}},`,
+    `{"ph":"i","pid":1,"tid":3,"name":"total","cat":"total","ts":20,"s":"t",`
+      + `"args":{"ticks":12,"own":12}},`,
+    `{"ph":"M","pid":1,"tid":3,"name":"thread_name","args":{"name":"task:a"}},`,
+    `{"ph":"i","pid":1,"tid":5,"name":"total","cat":"total","ts":20,"s":"t",`
+      + `"args":{"ticks":8,"own":8}},`,
+    `{"ph":"M","pid":1,"tid":5,"name":"thread_name","args":{"name":"task:b"}}`,
+    `]}`,
+  ]
+
+  with_tool(() => {
+    expect run_command("--turns 10 --format json", input: input)
+      == CommandResult { stdout: expected.join("\n") + "\n" }
+
+    quoted = run_command("--turns 10 --format json", input: input.replace(" a", ` "a\`)).stdout
+    expect quoted.contains(`"shares":{"task:\"a\\":{`)
   })
 }
 

@@ -1,4 +1,4 @@
-// Decides which calls may be folded.
+// Decides which calls and turns may be folded.
 import ./activity { Period }
 import ./trace { Ticks }
 
@@ -7,6 +7,7 @@ pub data Limits {
   brief: Ticks,   // a call is brief if it runs for fewer ticks than this
   before: Ticks,  // how long before a miss its window opens
   after: Ticks,   // and how long after it the window closes
+  turns: Ticks,   // a turn is brief if it runs for fewer ticks than this
   slice: Ticks,   // every multiple of this is an edge, and 0 means that there are none
 }
 
@@ -21,6 +22,8 @@ pub data Policy {
 }
 
 pub fn Policy.is_brief(self, ticks: Ticks) -> Bool { ticks < @limits.brief }
+
+pub fn Policy.is_brief_turn(self, ticks: Ticks) -> Bool { ticks < @limits.turns }
 
 // Says whether any window touches the time from `start` to the event that's being judged.
 pub fn Policy.has_window_since(self, start: Ticks) -> Bool {

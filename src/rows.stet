@@ -45,13 +45,20 @@ pub data Summary {
   nested: Int,  // how many more calls were folded inside them
 }
 
+// One task's part in a run of turns.
+pub data Share { task: TrackId, ticks: Ticks, count: Int }
+
+// A run of brief turns. Its shares are printed as rows, but they aren't spans.
+pub data Turns { ticks: Ticks, count: Int, shares: List<Share> }
+
 pub type Detail =
   | call(Call)
   | summary(Summary)
   | miss
   | gap(lost: Int?)                    // how many events were lost, if the trace says
   | turn(task: TrackId, ticks: Ticks)  // from one task switch to the next
-  | total(ticks: Ticks, own: Ticks)    // `own` is the time that was spent outside any call
+  | turns(Turns)
+  | total(ticks: Ticks, own: Ticks)  // `own` is the time that was spent outside any call
 
 pub data Row { track: TrackId, start: Ticks, end: Ticks, detail: Detail }
 
@@ -72,7 +79,7 @@ pub spec fn Row.own_ticks(self) -> Int {
     :call(call) => call.own
     :summary(summary) => summary.ticks
     :total(_, own) => own
-    :miss | :gap(_) | :turn(_, _) => 0
+    :miss | :gap(_) | :turn(_, _) | :turns(_) => 0
   }
 }
 

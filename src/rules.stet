@@ -101,7 +101,7 @@ spec fn call_count(row: Row) -> Int {
   match row.detail {
     :call(_) => 1
     :summary(summary) => summary.count + summary.nested
-    :miss | :gap(_) | :turn(_, _) | :total(_, _) => 0
+    :miss | :gap(_) | :turn(_, _) | :turns(_) | :total(_, _) => 0
   }
 }
 
@@ -111,7 +111,7 @@ pub spec fn describes(row: Row, calls: [EndedCall]) -> Bool {
   match row.detail {
     :call(_) => calls.size == 1 and is_row_of(row, calls[0])
     :summary(summary) => summarizes(summary, row.start, row.end, calls)
-    :miss | :gap(_) | :turn(_, _) | :total(_, _) => calls.is_empty()
+    :miss | :gap(_) | :turn(_, _) | :turns(_) | :total(_, _) => calls.is_empty()
   }
 }
 

@@ -190,7 +190,7 @@ inline fn Scheduler.act(edit self, event: Event, policy: Policy, edit out: List<
   match event.action {
     :enter(name) => @enter(@running(), :function(name), policy, edit out)
     :exit(name) => @exit(@running(), :function(name), policy, edit out)
-    :switch(task) => @switch_to(task, edit out)
+    :switch(task) => @switch_to(task, policy, edit out)
     :irq(name) => @begin_interrupt(:interrupt(name), policy, edit out)
     :iret(name) => @end_interrupt(:interrupt(name), policy, edit out)
     :miss(task) => @miss(:task(task), edit out)
@@ -364,7 +364,7 @@ fn Scheduler.cut_off(edit self, id: TrackId, edit out: List<Row>) {
   @track(id).cut_off(edit out)
 }
 
-fn Scheduler.switch_to(edit self, task: Name, edit out: List<Row>) {
+fn Scheduler.switch_to(edit self, task: Name, policy: Policy, edit out: List<Row>) {
   claim @has_ticks_of(old self)
   claim puts_out(old self, self, old out, out)
   claim @differs_only_on(old self, :unknown)
@@ -374,7 +374,7 @@ fn Scheduler.switch_to(edit self, task: Name, edit out: List<Row>) {
   if @tracks.has(:unknown) { @cut_off(:unknown, edit out) }
   prove @differs_only_on(old self, :unknown)  // This shortens the search.
 
-  @cpu.switch_to(task, @now, edit out)
+  @cpu.switch_to(task, @now, policy, edit out)
   _ = @track(:task(task))  // Even a task that runs for no time has a total.
 }
 

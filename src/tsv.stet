@@ -25,6 +25,14 @@ pub fn add_row(edit text: Text, row: Row, names: Names) {
     :turn(task, ticks) => {
       text.add("turn\t{track}\t{row.start}\t{row.end}\t{ticks}\t-\t-\t-\t-\t{task.label(names)}\n")
     }
+    :turns(turns) => {
+      place = "{track}\t{row.start}\t{row.end}"
+      text.add("turns\t{place}\t{turns.ticks}\t-\t{turns.count}\t-\t-\t-\n")
+      for share in turns.shares {
+        name = share.task.label(names)
+        text.add("share\t{place}\t{share.ticks}\t-\t{share.count}\t-\t-\t{name}\n")
+      }
+    }
     :total(ticks, own) => text.add("total\t{track}\t-\t-\t{ticks}\t{own}\t-\t-\t-\t-\n")
   }
 }
