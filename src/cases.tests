@@ -6,13 +6,16 @@ pub type Few = Int where 0 <= it <= 12
 pub type Length = Int where 0 <= it <= 150
 
 // Out of every hundred lines, `damage` are of any kind at all, whether or not that makes sense.
+// If it `is_busy`, half of the rest are switches, so that turns come in runs.
 pub data Case {
   seed: u64,
   length: Length,
   damage: Few,
+  is_busy: Bool,
   brief: Few,
   before: Few,
   after: Few,
+  turns: Few,
   slice: Few,
 }
 
@@ -36,7 +39,7 @@ pub fn Case.lines(self) -> List<Line> {
     roll = rng.below(100)
     if roll < 2 {
       lines.push(Line { at, word: "miss", name })
-    } else if roll < 12 {
+    } else if roll < 12 or (@is_busy and rng.below(2) == 0) {
       task = name
       lines.push(Line { at, word: "switch", name })
     } else if roll < 18 and not interrupts.has(name) {
@@ -55,10 +58,12 @@ pub fn Case.lines(self) -> List<Line> {
   lines
 }
 
-pub fn Case.model(self) -> Model { Model(@lines(), @brief, @before, @after, @slice) }
+pub fn Case.model(self) -> Model { Model(@lines(), @brief, @before, @after, @turns, @slice) }
 
-// Any one of the ways to turn off the case's options that are off by default.
-pub fn Case.with_each_option(self) -> Case { Case { ..self, slice: each(0, @slice) } }
+// Has a test try the case with `turns` and `slice` each on and off.
+pub fn Case.with_each_option(self) -> Case {
+  Case { ..self, turns: each(0, @turns), slice: each(0, @slice) }
+}
 
 pub fn Case.text(self, separator: Str) -> Text { text_of(@lines(), separator) }
 
@@ -68,13 +73,17 @@ pub fn text_of(lines: [Line], separator: Str) -> Text {
 
 // Long cases that are the same in every run, so that a test can say what they have to reach.
 pub fn fixed_cases() -> List<Case> {
-  List.filled_by(10, seed => Case {
+  quiet = List.filled_by(10, seed => Case {
     seed: u64(seed),
     length: 150,
     damage: 5,
+    is_busy: false,
     brief: 6,
     before: 3,
     after: 3,
+    turns: 0,
     slice: 0,
   })
+
+  quiet + quiet[..3].map(case => Case { ..case, is_busy: true, turns: 6, slice: 12 })
 }

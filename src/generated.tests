@@ -3,10 +3,19 @@ import ./cases { Case, fixed_cases, text_of }
 import ./helpers { thin }
 import ./model { Line, Model }
 
-fn Case.thinned(self) -> List<Text> { thin(@text(","), @brief, @before, @after, slice: @slice) }
+fn Case.thinned(self) -> List<Text> { thin(@text(","), @brief, @before, @after, @turns, @slice) }
 
 // A row of the output, with 0 for a dash.
-data Printed { kind: Text, track: Text, start: Int, end: Int, ticks: Int, own: Int, calls: Int }
+data Printed {
+  kind: Text,
+  track: Text,
+  start: Int,
+  end: Int,
+  ticks: Int,
+  own: Int,
+  calls: Int,
+  name: Text,
+}
 
 fn Case.printed(self) -> List<Printed> {
   @thinned().map(row => {
@@ -20,6 +29,7 @@ fn Case.printed(self) -> List<Printed> {
       ticks: numbers[4],
       own: numbers[5],
       calls: numbers[6] + numbers[7],
+      name: cells[9],
     }
   })
 }
@@ -33,12 +43,12 @@ test "the rows are the model's" (drawn: Case) {
 test "the rows are the model's when the ticks are huge" (drawn: Case) {
   case = drawn.with_each_option()
   longest = (case.lines().last()?.at else 0) + case.brief + case.before + case.after
-  scale = Int.max_value() / (max(longest, case.slice) + 1)
+  scale = Int.max_value() / (max(longest, max(case.turns, case.slice)) + 1)
   lines = case.lines().map(line => Line { ..line, at: line.at * scale })
   (brief, before, after) = (case.brief * scale, case.before * scale, case.after * scale)
-  slice = case.slice * scale
-  expect thin(text_of(lines, ","), brief, before, after, slice: slice).sorted()
-    == Model(lines, brief, before, after, slice).rows()
+  (turns, slice) = (case.turns * scale, case.slice * scale)
+  expect thin(text_of(lines, ","), brief, before, after, turns, slice).sorted()
+    == Model(lines, brief, before, after, turns, slice).rows()
 }
 
 test "thinning changes no track's ticks, and loses no call" (case: Case) {
@@ -52,6 +62,25 @@ test "thinning changes no track's ticks, and loses no call" (case: Case) {
   }
 }
 
+test "folding turns moves no other row, and puts each run where the next turn was" (case: Case) {
+  var places = case.model().cpu_rows(), expected = List<Text>()
+  for row in Case { ..case, turns: 0 }.thinned() {
+    if row.contains(" cpu ") { expected.append(places.remove(0)) } else { expected.push(row) }
+  }
+
+  expect case.thinned() == expected
+}
+
+test "a task's turns and shares add up to its ticks and its switches" (case: Case) {
+  rows = case.printed()
+  for total in rows.filter(row => row.kind == "total" and row.track.starts_with("task:")) {
+    own = rows.filter(row => row.kind is "turn" | "share" and row.name == total.track)
+    expect own.sum(row => row.ticks) == total.ticks
+    expect own.sum(row => if row.kind == "turn" { 1 } else { row.calls })
+      == case.lines().count(line => line.word == "switch" and "task:{line.name}" == total.track)
+  }
+}
+
 test "every tick of the trace is in one total or one gap" (case: Case) {
   lines = case.lines()
   length = (lines.last()?.at else 0) - (lines.first()?.at else 0)
@@ -59,7 +88,7 @@ test "every tick of the trace is in one total or one gap" (case: Case) {
 }
 
 test "spans nest, and none reaches into a gap" (case: Case) {
-  rows = case.printed().filter(row => row.kind != "total")
+  rows = case.printed().filter(row => row.kind is not "total" | "share")
   for i, later in rows {
     for earlier in rows[..i] {
       is_apart = earlier.end <= later.start or later.end <= earlier.start
@@ -72,22 +101,22 @@ test "spans nest, and none reaches into a gap" (case: Case) {
   }
 }
 
-test "no summary touches a missed deadline's window" (case: Case) {
-  summaries = case.printed().filter(row => row.kind == "summary")
+test "nothing that's folded touches a missed deadline's window" (case: Case) {
+  summaries = case.printed().filter(row => row.kind is "summary" | "turns")
   for miss in case.lines().filter(line => line.word == "miss") {
     expect summaries.all(row => row.end < miss.at - case.before or row.start > miss.at + case.after)
   }
 }
 
-test "no summary crosses an edge" (case: Case) {
-  for row in case.printed().filter(row => row.kind == "summary") {
+test "nothing that's folded crosses an edge" (case: Case) {
+  for row in case.printed().filter(row => row.kind is "summary" | "turns") {
     for tick in row.start + 1..row.end { expect case.slice == 0 or tick % case.slice != 0 }
   }
 }
 
 test "the generated traces have every kind of row" {
   rows = fixed_cases().flat_map(case => case.printed())
-  for kind in ["call", "summary", "miss", "gap", "turn", "total"] {
+  for kind in ["call", "summary", "miss", "gap", "turn", "turns", "share", "total"] {
     expect rows.any(row => row.kind == kind)
   }
 

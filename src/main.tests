@@ -131,8 +131,8 @@ test "in JSON, a run of turns is one span, with its shares as arguments" with sc
 
 // Runs a case in both formats, and returns the rows that they agree on, with spaces for tabs.
 fn rows_in_both_formats(case: Case) -> List<Text> {
-  options =
-    "--brief {case.brief} --before {case.before} --after {case.after} " + "--slice {case.slice}"
+  options = "--brief {case.brief} --before {case.before} --after {case.after} "
+    + "--turns {case.turns} --slice {case.slice}"
   as_table = run_command(options, input: case.text("\n"))
   as_json = run_command("{options} --format json", input: case.text("\n"))
   expect as_table.exit_code == 0 and as_json.exit_code == 0
@@ -159,6 +159,8 @@ test "the table and the JSON agree on every form of row" with scenarios {
     ("summary ", " - -"),  // of mixed calls
     ("summary unknown ", ""),
     ("turn ", " unknown"),
+    ("turns ", ""),
+    ("share ", " task:1"),
     ("miss ", ""),
     ("gap ", " - 1 - - -"),
     ("gap ", " - 2 - - -"),

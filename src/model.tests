@@ -93,10 +93,25 @@ fn duration(lines: [Line], i: Int) -> Int {
   if i == 0 { 0 } else { lines[i].at - lines[i - 1].at }
 }
 
-pub type Model { lines: List<Line>, state: Replay, brief: Int, before: Int, after: Int, slice: Int }
+pub type Model {
+  lines: List<Line>,
+  state: Replay,
+  brief: Int,
+  before: Int,
+  after: Int,
+  turns: Int,
+  slice: Int,
+}
 
-pub fn Model.new(lines: [Line], brief: Int, before: Int, after: Int, slice: Int) -> Model {
-  Model { lines, state: replay(lines), brief, before, after, slice }
+pub fn Model.new(
+  lines: [Line],
+  brief: Int,
+  before: Int,
+  after: Int,
+  turns: Int,
+  slice: Int,
+) -> Model {
+  Model { lines, state: replay(lines), brief, before, after, turns, slice }
 }
 
 fn Model.ticks(self, span: Span) -> Int {
@@ -197,38 +212,84 @@ fn Model.track_rows(self, track: Str, nodes: [Node]) -> List<Text> {
   rows + ["total {track} - - {total} {total - in_calls} - - - -"]
 }
 
-// The turn that begins at this line, unless it's the unknown task's and has no length.
-fn Model.turn_row(self, task: Str, from: Int) -> Text? {
-  var to = from
-  while to + 1 < @lines.size and @lines[to + 1].word != "lost" {
-    to += 1
-    if @lines[to].word == "switch" { break }
+// The turn that begins at this line.
+fn Model.turn(self, task: Str, from: Int) -> Span {
+  for to in from + 1..@lines.size {
+    if @lines[to].word == "switch" { return Span { track: task, name: task, from, to } }
+    if @lines[to].word == "lost" {
+      return Span { track: task, name: task, from, to: to - 1, cut: "end" }
+    }
   }
 
-  (start, end) = (@lines[from].at, @lines[to].at)
-  if task == "unknown" and start == end { return none }
-  "turn cpu {start} {end} {@ticks(Span { track: task, name: "", from, to })} - - - - {task}"
+  Span { track: task, name: task, from, to: @lines.size - 1, cut: "end" }
+}
+
+fn Model.turns_place(self, run: [Span], counted: [Span]) -> Text {
+  (start, end) = (@lines[run[0].from].at, @lines[run[run.size - 1].to].at)
+  "cpu {start} {end} {counted.sum(turn => @ticks(turn))}"
+}
+
+fn Model.turn_row(self, turn: Span) -> Text {
+  "turn {@turns_place([turn], [turn])} - - - - {turn.name}"
+}
+
+fn Model.run_rows(self, run: [Span]) -> List<Text> {
+  if run.is_empty() { return [] }
+
+  var tasks = List<Text>()
+  for turn in run { tasks.push_unique(turn.name) }
+
+  var rows: List<Text> = ["turns {@turns_place(run, run)} - {run.size} - - -"]
+  while not tasks.is_empty() {
+    ticks = tasks.map(task => run.filter(turn => turn.name == task).sum(turn => @ticks(turn)))
+    task = tasks.remove(ticks.find(ticks.max() else 0) else 0)
+    own = run.filter(turn => turn.name == task)
+    rows.push("share {@turns_place(run, own)} - {own.size} - - {task}")
+  }
+
+  if rows.size < run.size { rows } else { run.map(turn => @turn_row(turn)) }
+}
+
+// For each row that the cpu track would have with no turns folded, the rows that take its place.
+pub fn Model.cpu_rows(self) -> List<List<Text>> {
+  var places = List<List<Text>>(), run = List<Span>()
+  for i, line in @lines {
+    if line.word == "lost" {
+      length = duration(@lines, i)
+      count = if line.name.is_empty() { "-" } else { line.name[..] }
+      places.push(["gap cpu {line.at - length} {line.at} {length} - {count} - - -"])
+    }
+
+    if line.word != "switch" and line.word != "lost" and i > 0 { continue }
+    turn = @turn(if line.word == "switch" { "task:{line.name}" } else { "unknown" }, i)
+    if turn.name == "unknown" and line.at == @lines[turn.to].at { continue }
+
+    is_kept = turn.name == "unknown"
+      or turn.cut != "-"
+      or @ticks(turn) >= @turns
+      or not @can_hide(turn.from, turn.to)
+    if is_kept {
+      places.push(@run_rows(run) + [@turn_row(turn)])
+      run = []
+    } else if run.is_empty() or not @crosses_edge(run[0].from, turn.to) {
+      places.push([])
+      run.push(turn)
+    } else {
+      places.push(@run_rows(run))
+      run = [turn]
+    }
+  }
+
+  places
 }
 
 // All the rows, sorted as text, with spaces for tabs.
 pub fn Model.rows(self) -> List<Text> {
   nodes = @tree()
   var rows = @state.tracks.flat_map(track => @track_rows(track, nodes))
-  for i, line in @lines {
-    if line.word == "miss" {
-      rows.push("miss task:{line.name} {line.at} {line.at} - - - - - -")
-    }
-
-    if line.word == "lost" {
-      length = duration(@lines, i)
-      count = if line.name.is_empty() { "-" } else { line.name[..] }
-      rows.push("gap cpu {line.at - length} {line.at} {length} - {count} - - -")
-    }
-
-    if line.word == "switch" or line.word == "lost" or i == 0 {
-      task = if line.word == "switch" { "task:{line.name}" } else { "unknown" }
-      if @turn_row(task, i) is some(row) { rows.push(row) }
-    }
+  for place in @cpu_rows() { rows.extend(place) }
+  for line in @lines.filter(line => line.word == "miss") {
+    rows.push("miss task:{line.name} {line.at} {line.at} - - - - - -")
   }
 
   rows.sorted()

@@ -16,7 +16,16 @@ data Event {
   args: Args,
 }
 
-data Args { name: Text?, ticks: Int?, own: Int?, count: Int?, nested: Int? }
+data Args {
+  name: Text?,
+  ticks: Int?,
+  own: Int?,
+  count: Int?,
+  nested: Int?,
+  shares: Map<Text, Share>?,
+}
+
+data Share { ticks: Int, count: Int }
 
 // The table's rows in order, with spaces for tabs.
 pub fn rows_from_json(text: Str) -> List<Text> {
@@ -29,7 +38,10 @@ pub fn rows_from_json(text: Str) -> List<Text> {
     threads[event.tid] = event.args.name else panic("a thread has a name")
   }
 
-  events.filter(event => event.ph != "M").map(event => event.row(threads[event.tid]))
+  events.filter(event => event.ph != "M").flat_map(event => {
+    track = threads[event.tid]
+    [event.row(track)] + event.share_rows(track)
+  })
 }
 
 fn cell(number: Int?) -> Text {
@@ -43,20 +55,30 @@ fn Event.row(self, track: Str) -> Text {
     expect @ph == "X" and @s is none and @dur is not none
   }
 
-  start = @ts else panic("a row has a time")
-  place = if @cat == "total" { "- -" } else { "{start} {start + (@dur else 0)}" }
   (ticks, own) = (cell(@args.ticks), cell(@args.own))
   rest = match @cat {
     "call" => "{ticks} {own} 1 - {@cut_and_callee()}"
     "summary" => "{ticks} {ticks} {cell(@args.count)} {cell(@args.nested)} - {@shared_callee()}"
     "turn" => "{ticks} - - - - {@name}"
+    "turns" if @name == "{cell(@args.count)} brief turns" => "{ticks} - {cell(@args.count)} - - -"
     "gap" => "{cell(@dur)} - {@lost_count()} - - -"
     "miss" if @name == "MISSED DEADLINE" => "- - - - - -"
     "total" if @name == "total" => "{ticks} {own} - - - -"
     else => panic("no row is of this kind")
   }
 
-  "{@cat} {track} {place} {rest}"
+  "{@cat} {track} {@place()} {rest}"
+}
+
+fn Event.place(self) -> Text {
+  start = @ts else panic("a row has a time")
+  if @cat == "total" { "- -" } else { "{start} {start + (@dur else 0)}" }
+}
+
+fn Event.share_rows(self, track: Str) -> List<Text> {
+  expect (@args.shares is not none) == (@cat == "turns")
+  shares = @args.shares else return []
+  shares.map((task, share) => "share {track} {@place()} {share.ticks} - {share.count} - - {task}")
 }
 
 fn Event.cut_and_callee(self) -> Text {
