@@ -25,10 +25,14 @@ done
 failures=0
 for first in $kinds; do
   for second in $kinds; do
-    cat "early-$first" "late-$second" | timeout $allowed_seconds "$PROGRAM" > /dev/null || {
-      echo "$first, then $second: exit code $?, where 124 means that it took too long"
-      failures=$((failures + 1))
-    }
+    # With these options, each half of the trace is a slice.
+    for options in "" "--turns 10 --slice $count"; do
+      cat "early-$first" "late-$second" |
+        timeout $allowed_seconds "$PROGRAM" $options > /dev/null || {
+        echo "$first, then $second, with '$options': exit code $?, where 124 means too slow"
+        failures=$((failures + 1))
+      }
+    done
   done
 done
 

@@ -52,3 +52,34 @@ awk 'BEGIN { for (t = 0; t < 200000; t++) { print t, "switch worker" t; print t,
 timeout 60 "$PROGRAM" lossy > thinned
 [ "$(grep -c '^gap' thinned)" = 200000 ]
 [ "$(grep -c '^total' thinned)" = 200001 ]  # The unknown task runs after each gap.
+
+# Three million brief turns among five tasks, with an interrupt in every tenth. The generator adds
+# up each task's ticks and turns for itself.
+awk 'BEGIN {
+  t = 0
+  for (turn = 0; turn < 3000000; turn++) {
+    task = "t" turn % 5
+    print t, "switch", task
+    if (turn % 10 == 0) { print t, "irq timer"; t += 20; print t, "iret timer" }
+    t += turn % 7; ticks[task] += turn % 7; turns[task]++
+  }
+  print t, "miss t0"
+  for (task in ticks) print "task:" task, ticks[task], turns[task] > "expected"
+}' | "$PROGRAM" --turns 10 --slice 100000 > thinned
+
+awk -F '\t' '
+  $1 == "turn" || $1 == "share" { ticks[$10] += $5; turns[$10] += $1 == "turn" ? 1 : $7 }
+  END { for (task in ticks) print task, ticks[task], turns[task] }' thinned | sort > found
+sort expected | diff - found
+[ "$(grep -c '^turns' thinned)" = 150 ]  # There's one for each slice.
+[ "$(wc -l < thinned)" -lt 5000 ]
+
+# One run has half a million tasks, and then as many small runs follow, with a great many empty
+# slices between them. None of those may cost what the first did.
+awk 'BEGIN {
+  for (i = 0; i < 1000000; i++) print 0, "switch worker" i % 500000
+  for (t = 1; t <= 500000; t++) for (i = 0; i < 4; i++) print t "000000000", "switch a"
+}' > crowded
+timeout 60 "$PROGRAM" crowded --turns 1 --slice 1 > thinned
+[ "$(grep -c '^turns' thinned)" = 500001 ]
+[ "$(grep -c '^share' thinned)" = 1000000 ]

@@ -34,22 +34,25 @@ expect_no_growth() {
   fi
 }
 
+# Any options are in $3.
 check() {
   trace $few_rounds "$2" > short
   trace $many_rounds "$2" > long
 
-  short_kb=$(peak_kb short)
-  long_kb=$(peak_kb long)
+  short_kb=$(peak_kb short ${3-})
+  long_kb=$(peak_kb long ${3-})
   expect_no_growth "$1, from a file to a table" "$short_kb" "$long_kb"
 
-  short_kb=$(cat short | peak_kb --format json)
-  long_kb=$(cat long | peak_kb --format json)
+  short_kb=$(cat short | peak_kb --format json ${3-})
+  long_kb=$(cat long | peak_kb --format json ${3-})
   expect_no_growth "$1, from a pipe to JSON" "$short_kb" "$long_kb"
 }
 
 check "one endless summary" "enter f,enter g,irq x,iret x,exit g,exit f"
 check "one endless window" "enter f,switch b,miss a,switch a,exit f"
 check "gaps and stray exits" "lost,exit f,enter f,exit g,irq x,irq x,iret y"
+check "one endless run of turns" "switch b,enter f,exit f,switch a" "--turns 10"
+check "many slices" "switch b,enter f,exit f,switch a" "--turns 10 --slice 11"
 
 # Each of $1 tasks calls the same 2,000 functions, and never has more than one call open.
 shared_library() {
