@@ -20,7 +20,15 @@ pub type CpuTrack {
   // Turns and gaps follow one another.
   claim nest_properly(@written)
   claim every row in @written { row.track == :cpu and row.end <= @turn.start }
+  claim every row in @written { row.detail is :turn(_, _) | :turns(_) | :gap(_) }
   claim @gaps == gaps_among(@written) and are_apart(@written, @gaps)
+
+  // The waiting run fills the time from the last row to this turn, which is a known task's.
+  claim if @run is some(run) {
+    run.end == @turn.start
+      and @turn.task != :unknown
+      and every row in @written { row.end <= run.start }
+  }
 
 pub fn CpuTrack.new(start: Ticks) -> CpuTrack { CpuTrack { turn: Turn { task: :unknown, start } } }
 
@@ -63,7 +71,7 @@ pub fn CpuTrack.cut_off(edit self, now: Ticks, edit out: List<Row>) {
 
 // Marks a gap that begins where the last turn was cut off.
 pub fn CpuTrack.skip_gap(edit self, end: Ticks, lost: Int?, edit out: List<Row>) {
-  proved require @turn.start <= end
+  proved require @turn.task == :unknown and @turn.start <= end
   claim rows.puts_out(old @written, @written, old out, out)
 
   gap = Row { track: :cpu, start: @turn.start, end, detail: :gap(lost) }
@@ -73,6 +81,9 @@ pub fn CpuTrack.skip_gap(edit self, end: Ticks, lost: Int?, edit out: List<Row>)
 }
 
 fn CpuTrack.write_run(edit self, edit out: List<Row>) {
+  claim rows.puts_out(old @written, @written, old out, out)
+  claim @run is none
+
   run = @run.take() else return
   run_rows = run.rows()
   @written = proof_only(@written + run_rows)

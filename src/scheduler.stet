@@ -129,6 +129,12 @@ proof fn puts_out_in_turn(
   claim puts_out(first, third, a, c)
 }
 
+proof fn cpu_puts_out(before: Scheduler, after: Scheduler, out_before: [Row], out: [Row]) {
+  require rows.puts_out(before.cpu.written, after.cpu.written, out_before, out)
+  require identical(before.tracks, after.tracks)
+  claim puts_out(before, after, out_before, out)
+}
+
 pub fn Scheduler.new(start: Ticks) -> Scheduler {
   Scheduler { now: start, since: start, cpu: CpuTrack(start) }
 }
@@ -374,8 +380,14 @@ fn Scheduler.switch_to(edit self, task: Name, policy: Policy, edit out: List<Row
   if @tracks.has(:unknown) { @cut_off(:unknown, edit out) }
   prove @differs_only_on(old self, :unknown)  // This shortens the search.
 
+  spec (before, out_before) = (self, out)
   @cpu.switch_to(task, @now, policy, edit out)
+  proof cpu_puts_out(before, self, out_before, out)
+  prove @differs_only_on(old self, :unknown)
+  spec switched = self
   _ = @track(:task(task))  // Even a task that runs for no time has a total.
+  prove puts_out(switched, self, out, out)
+  prove every id: TrackId { @activity_of(id) == switched.activity_of(id) }
 }
 
 // Ends the turn at a gap, or at the end of the trace.
@@ -386,7 +398,9 @@ fn Scheduler.cut_off_turn(edit self, edit out: List<Row>) {
   claim @activity_of(:unknown) == (old self).activity_of(:unknown).cut_off(@now)
 
   if @tracks.has(:unknown) { @cut_off(:unknown, edit out) }
+  spec (before, out_before) = (self, out)
   @cpu.cut_off(@now, edit out)
+  proof cpu_puts_out(before, self, out_before, out)
 }
 
 fn Scheduler.begin_interrupt(edit self, id: TrackId, policy: Policy, edit out: List<Row>) {

@@ -414,6 +414,13 @@ fn Track.write_runs(edit self, edit out: List<Row>) {
 
 // Writes the runs that are no deeper than this, and keeps the calls that are around them.
 fn Track.write_runs_to(edit self, depth: Size, edit out: List<Row>) {
+  proved require @kept <= depth <= @open.size
+  claim @kept == depth and every run in @runs { run.depth > depth }
+  claim puts_out(old self, self, old out, out)
+  claim every window: Period {
+    if depth == @open.size and (old self).has_folded_outside(window) { @avoids(window) }
+  }
+
   count = @runs.find_where(run => run.depth > depth) else @runs.size
   for i, run in @runs[..count] {
     invariant puts_out(old self, self, old out, out)

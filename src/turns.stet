@@ -1,5 +1,5 @@
 // Turns, and the runs that brief ones are folded into.
-import ./rows { Row, Share, TrackId, Turns }
+import ./rows { Row, Share, TrackId, Turns, nest_properly }
 import ./trace { Ticks }
 
 // A task's time from one switch to the next.
@@ -20,6 +20,17 @@ pub type TurnRun {
   // The turns' own rows, until the run is worth folding. Once it is, it always will be.
   unfolded: List<Row> = [],
 }
+  claim @start <= @end and are_turns_in(@unfolded, @start, @end)
+
+// Says that these rows are turns, folded or not, that follow one another between two times.
+pub spec fn are_turns_in(rows: [Row], start: Int, end: Int) -> Bool {
+  nest_properly(rows) and every row in rows {
+    row.track == :cpu
+      and row.detail is :turn(_, _) | :turns(_)
+      and start <= row.start
+      and row.end <= end
+  }
+}
 
 pub fn TurnRun.new(start: Ticks) -> TurnRun { TurnRun { start, end: start } }
 
@@ -27,6 +38,8 @@ pub fn TurnRun.new(start: Ticks) -> TurnRun { TurnRun { start, end: start } }
 fn TurnRun.is_worth_folding(self) -> Bool { 1 + @shares.size < @count }
 
 pub fn TurnRun.add(edit self, turn: Turn, end: Ticks) {
+  proved require @end == turn.start and turn.start <= end
+
   edit share = @shares.get_or_insert(turn.task, Share { task: turn.task, ticks: 0, count: 0 })
   share.ticks += turn.ticks
   share.count += 1
@@ -38,6 +51,8 @@ pub fn TurnRun.add(edit self, turn: Turn, end: Ticks) {
 }
 
 pub fn TurnRun.rows(take self) -> List<Row> {
+  claim are_turns_in(result, @start, @end)
+
   if not @is_worth_folding() { return take @unfolded }
 
   var shares = @shares.values()
