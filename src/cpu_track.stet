@@ -2,8 +2,9 @@
 //
 // A turn is judged when it ends. A brief one joins the run before it, which waits here until a turn
 // comes that can't join it.
-import ./policy { Policy }
+import ./policy { Barrier, Policy }
 import ./rows { Row, are_apart, gaps_among, nest_properly, write }
+import ./rules
 import ./trace { Name, Ticks }
 import ./turns { Turn, TurnRun }
 
@@ -30,6 +31,21 @@ pub type CpuTrack {
       and every row in @written { row.end <= run.start }
   }
 
+  // No method folds anything at a barrier. For a switch, that depends on the policy.
+  claim every method except [switch_to] {
+    every barrier: Barrier {
+      if (old self).avoids(barrier) { @avoids(barrier) }
+    }
+  }
+
+// Says that a barrier blocks no run of turns, whether it's written or waiting.
+pub spec fn CpuTrack.avoids(self, barrier: Barrier) -> Bool {
+  claim if barrier.is_window_after(@turn.start) { result }
+
+  rules.fold_nothing_at(@written, barrier)
+    and if @run is some(run) { not barrier.blocks(run.start, run.end) }
+}
+
 pub fn CpuTrack.new(start: Ticks) -> CpuTrack { CpuTrack { turn: Turn { task: :unknown, start } } }
 
 // Counts time in which no interrupt had the processor.
@@ -38,6 +54,9 @@ pub fn CpuTrack.run_for(edit self, ticks: Ticks) { @turn.ticks += ticks }
 pub fn CpuTrack.switch_to(edit self, task: Name, now: Ticks, policy: Policy, edit out: List<Row>) {
   proved require @turn.start <= now
   claim rows.puts_out(old @written, @written, old out, out)
+  claim every barrier: Barrier {
+    if policy.covers(barrier) and (old self).avoids(barrier) { @avoids(barrier) }
+  }
 
   if @can_fold(now, policy) {
     if @run is some(run) and policy.has_edge_between(run.start, now) { @write_run(edit out) }

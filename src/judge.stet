@@ -1,7 +1,6 @@
 // Takes the events that leave the rolling buffer. Its claims say how the scheduler stands to all
 // the events and rows so far, which only holds between one event and the next.
-import ./activity { Period }
-import ./policy { Limits, Policy }
+import ./policy { Barrier, Limits, Policy }
 import ./replay { activity_after, gaps_in, processor_after, start_of }
 import ./rows { Row, TrackId, on_track }
 import ./rules
@@ -35,10 +34,10 @@ pub spec fn Judge.events(self) -> [Event] {
   if @scheduler is some(started) { started.applied } else { [] }
 }
 
-pub spec fn Judge.avoids(self, window: Period) -> Bool {
-  claim if @is_before(window.start) { result }
+pub spec fn Judge.avoids(self, barrier: Barrier) -> Bool {
+  claim if barrier is :window(window) and @is_before(window.start) { result }
 
-  if @scheduler is some(started) { started.avoids(window) }
+  if @scheduler is some(started) { started.avoids(barrier) }
 }
 
 pub spec fn Judge.is_before(self, time: Int) -> Bool {
@@ -50,8 +49,8 @@ pub fn Judge.new() -> Judge { Judge {} }
 pub inline fn Judge.apply(edit self, event: Event, policy: Policy, edit out: List<Row>) {
   claim @events() == (old self).events() + [event]
   claim rows.puts_out(old @written, @written, old out, out)
-  claim every window: Period {
-    if policy.covers(window) and (old self).avoids(window) { @avoids(window) }
+  claim every barrier: Barrier {
+    if policy.covers(barrier) and (old self).avoids(barrier) { @avoids(barrier) }
   }
 
   claim @is_before(event.at + 1)
@@ -64,7 +63,11 @@ pub inline fn Judge.apply(edit self, event: Event, policy: Policy, edit out: Lis
 
 pub fn Judge.finish(take self, limits: ProofOnly<Limits>, edit out: List<Row>) {
   proved require every event in @events() {
-    if event.action is :miss(_) { @avoids(limits.window(event.at)) }
+    if event.action is :miss(_) { @avoids(:window(limits.window(event.at))) }
+  }
+
+  proved require every edge: Int {
+    if limits.is_edge(edge) { @avoids(:edge(edge)) }
   }
 
   claim (old out).is_prefix_of(out)
@@ -81,5 +84,6 @@ pub fn Judge.finish(take self, limits: ProofOnly<Limits>, edit out: List<Row>) {
   prove rules.spans_nest(written)
   prove rules.calls_are_counted(events, written)
   proof rules.windows_keep_calls(events, limits, written)
+  proof rules.edges_keep_calls(events, limits, written)
   prove rules.gaps_are_marked(events, written)
 }

@@ -15,6 +15,22 @@ pub spec fn Limits.window(self, miss: Int) -> Period {
   Period { start: miss - @before, end: miss + @after }
 }
 
+pub spec fn Limits.is_edge(self, time: Int) -> Bool { @slice > 0 and time % @slice == 0 }
+
+// Something that keeps a span from being folded, if it blocks that span.
+pub spec type Barrier = window(Period) | edge(Int)
+
+pub spec fn Barrier.blocks(self, start: Int, end: Int) -> Bool {
+  match self {
+    :window(window) => window.touches(start, end)
+    :edge(edge) => start < edge < end
+  }
+}
+
+pub spec fn Barrier.is_window_after(self, time: Int) -> Bool {
+  self is :window(window) and time < window.start
+}
+
 // What's known when an event is judged.
 pub data Policy {
   limits: Limits,
@@ -32,10 +48,19 @@ pub fn Policy.has_window_since(self, start: Ticks) -> Bool {
 
 // Says whether an edge lies strictly between two times.
 pub fn Policy.has_edge_between(self, start: Ticks, end: Ticks) -> Bool {
+  claim every barrier: Barrier {
+    if barrier is :edge(_) and @covers(barrier) and barrier.blocks(start, end) { result }
+  }
+
   @limits.slice > 0 and @limits.slice - start % @limits.slice < end - start
 }
 
-// Says that a window closes no later than the latest one, so `has_window_since` allows for it.
-pub spec fn Policy.covers(self, window: Period) -> Bool {
-  @last_miss is some(miss) and window.start <= window.end <= miss + @limits.after
+// Says that the policy allows for a barrier, as it does for any window that closes no later than
+// the latest one.
+pub spec fn Policy.covers(self, barrier: Barrier) -> Bool {
+  match barrier {
+    :window(window) =>
+      @last_miss is some(miss) and window.start <= window.end <= miss + @limits.after
+    :edge(edge) => @limits.is_edge(edge)
+  }
 }

@@ -1,6 +1,6 @@
 // The rules of NOTES.md, as statements about all of a trace's events and all the rows put out.
 import ./activity { EndedCall, Period, running_ticks }
-import ./policy { Limits }
+import ./policy { Barrier, Limits }
 import ./replay { gaps_in, unthinned }
 import ./rows { Row, Summary, TrackId, are_apart, gaps_among, nest_properly, on_track }
 import ./trace { Event }
@@ -12,6 +12,7 @@ pub spec fn all_hold(events: [Event], limits: Limits, written: [Row]) -> Bool {
     and windows_are_kept(events, limits, written)
     and calls_are_counted(events, written)
     and gaps_are_marked(events, written)
+    and edges_are_kept(events, limits, written)
 }
 
 // Rule 1.
@@ -38,22 +39,22 @@ pub spec fn spans_nest(written: [Row]) -> Bool {
 pub spec fn late_calls_are_kept(events: [Event], written: [Row]) -> Bool {
   every event in events {
     moment = Period { start: event.at, end: event.at }
-    if event.action is :miss(_) { keeps_calls_in(moment, events, written) }
+    if event.action is :miss(_) { keeps_calls_at(:window(moment), events, written) }
   }
 }
 
-// Each call that's open at any time in the period has a row of its own.
-spec fn keeps_calls_in(period: Period, events: [Event], written: [Row]) -> Bool {
+// Each call that the barrier blocks has a row of its own.
+spec fn keeps_calls_at(barrier: Barrier, events: [Event], written: [Row]) -> Bool {
   every id: TrackId {
     if id != :cpu {
-      shows_calls_in(period, on_track(written, id), unthinned(events, id).ended)
+      shows_calls_at(barrier, on_track(written, id), unthinned(events, id).ended)
     }
   }
 }
 
-spec fn shows_calls_in(period: Period, track_rows: [Row], calls: [EndedCall]) -> Bool {
+spec fn shows_calls_at(barrier: Barrier, track_rows: [Row], calls: [EndedCall]) -> Bool {
   every call in calls {
-    if period.touches(call.start, call.end) {
+    if barrier.blocks(call.start, call.end) {
       any row in track_rows { is_row_of(row, call) }
     }
   }
@@ -63,19 +64,19 @@ spec fn shows_calls_in(period: Period, track_rows: [Row], calls: [EndedCall]) ->
 pub spec fn windows_are_kept(events: [Event], limits: Limits, written: [Row]) -> Bool {
   every event in events {
     if event.action is :miss(_) {
-      window = limits.window(event.at)
-      keeps_calls_in(window, events, written) and has_no_summary_in(window, written)
+      window = Barrier.window(limits.window(event.at))
+      keeps_calls_at(window, events, written) and has_nothing_folded_at(window, written)
     }
   }
 }
 
-spec fn has_no_summary_in(window: Period, written: [Row]) -> Bool {
-  every id: TrackId { no_summary_touches(on_track(written, id), window) }
+spec fn has_nothing_folded_at(barrier: Barrier, written: [Row]) -> Bool {
+  every id: TrackId { fold_nothing_at(on_track(written, id), barrier) }
 }
 
-pub spec fn no_summary_touches(track_rows: [Row], window: Period) -> Bool {
+pub spec fn fold_nothing_at(track_rows: [Row], barrier: Barrier) -> Bool {
   every row in track_rows {
-    if row.detail is :summary(_) { not window.touches(row.start, row.end) }
+    if row.detail is :summary(_) | :turns(_) { not barrier.blocks(row.start, row.end) }
   }
 }
 
@@ -146,6 +147,15 @@ pub spec fn gaps_are_marked(events: [Event], written: [Row]) -> Bool {
     and every id: TrackId { are_apart(on_track(written, id), gaps_in(events)) }
 }
 
+// Rule 8. What it says of windows and gaps is in rules 4 and 6.
+pub spec fn edges_are_kept(events: [Event], limits: Limits, written: [Row]) -> Bool {
+  every edge: Int {
+    if limits.is_edge(edge) {
+      keeps_calls_at(:edge(edge), events, written) and has_nothing_folded_at(:edge(edge), written)
+    }
+  }
+}
+
 pub proof fn one_more_row(track_rows: [Row], calls: [EndedCall], row: Row, more: [EndedCall]) {
   require account_for(track_rows, calls), describes(row, more)
   claim account_for(track_rows + [row], calls + more)
@@ -155,37 +165,56 @@ pub proof fn one_more_row(track_rows: [Row], calls: [EndedCall], row: Row, more:
 pub proof fn windows_keep_calls(events: [Event], limits: Limits, written: [Row]) {
   require calls_are_counted(events, written)
   require every event in events {
-    if event.action is :miss(_) { has_no_summary_in(limits.window(event.at), written) }
+    if event.action is :miss(_) {
+      has_nothing_folded_at(:window(limits.window(event.at)), written)
+    }
   }
 
   claim windows_are_kept(events, limits, written) and late_calls_are_kept(events, written)
 
   prove every event in events {
-    if event.action is :miss(_) { keeps_calls_in(limits.window(event.at), events, written) }
+    if event.action is :miss(_) {
+      keeps_calls_at(:window(limits.window(event.at)), events, written)
+    }
   } by {
-    window_keeps_calls(limits.window(event.at), events, written)
+    barrier_keeps_calls(:window(limits.window(event.at)), events, written)
   }
 }
 
-proof fn window_keeps_calls(window: Period, events: [Event], written: [Row]) {
-  require calls_are_counted(events, written), has_no_summary_in(window, written)
-  claim keeps_calls_in(window, events, written)
+pub proof fn edges_keep_calls(events: [Event], limits: Limits, written: [Row]) {
+  require calls_are_counted(events, written)
+  require every edge: Int {
+    if limits.is_edge(edge) { has_nothing_folded_at(:edge(edge), written) }
+  }
+
+  claim edges_are_kept(events, limits, written)
+
+  prove every edge: Int {
+    if limits.is_edge(edge) { keeps_calls_at(:edge(edge), events, written) }
+  } by {
+    barrier_keeps_calls(:edge(edge), events, written)
+  }
+}
+
+proof fn barrier_keeps_calls(barrier: Barrier, events: [Event], written: [Row]) {
+  require calls_are_counted(events, written), has_nothing_folded_at(barrier, written)
+  claim keeps_calls_at(barrier, events, written)
 
   prove every id: TrackId {
     if id != :cpu {
-      shows_calls_in(window, on_track(written, id), unthinned(events, id).ended)
+      shows_calls_at(barrier, on_track(written, id), unthinned(events, id).ended)
     }
   } by {
-    track_keeps_calls(window, on_track(written, id), unthinned(events, id).ended)
+    track_keeps_calls(barrier, on_track(written, id), unthinned(events, id).ended)
   }
 }
 
-proof fn track_keeps_calls(window: Period, track_rows: [Row], calls: [EndedCall]) {
-  require account_for(track_rows, calls), no_summary_touches(track_rows, window)
-  claim shows_calls_in(window, track_rows, calls)
+proof fn track_keeps_calls(barrier: Barrier, track_rows: [Row], calls: [EndedCall]) {
+  require account_for(track_rows, calls), fold_nothing_at(track_rows, barrier)
+  claim shows_calls_at(barrier, track_rows, calls)
 
   if track_rows.last() is some(last) {
     first = calls.size - call_count(last)
-    track_keeps_calls(window, track_rows[..track_rows.size - 1], calls[..first])
+    track_keeps_calls(barrier, track_rows[..track_rows.size - 1], calls[..first])
   }
 }

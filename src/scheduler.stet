@@ -1,7 +1,7 @@
 // Follows who has the processor, and hands each event and each tick to that one's track.
-import ./activity { Activity, Period, running_ticks }
+import ./activity { Activity, running_ticks }
 import ./cpu_track { CpuTrack }
-import ./policy { Policy }
+import ./policy { Barrier, Policy }
 import ./replay { Processor }
 import ./rows { Callee, Row, TrackId, are_apart, on_track }
 import ./rules
@@ -51,19 +51,28 @@ pub type Scheduler {
     every id: TrackId { (old self).late_of(id).is_prefix_of(@late_of(id)) }
   }
 
-  // No method folds anything in a window. Those that take a policy claim that for themselves.
-  claim every method except [track, apply, act, enter, exit, begin_interrupt, end_interrupt] {
-    every window: Period {
-      if (old self).avoids(window) { @avoids(window) }
+  // No method folds anything at a barrier. Those that take a policy claim that for themselves.
+  claim every method except [
+    track,
+    apply,
+    act,
+    enter,
+    exit,
+    switch_to,
+    begin_interrupt,
+    end_interrupt,
+  ] {
+    every barrier: Barrier {
+      if (old self).avoids(barrier) { @avoids(barrier) }
     }
   }
 
-pub spec fn Scheduler.avoids(self, window: Period) -> Bool {
+pub spec fn Scheduler.avoids(self, barrier: Barrier) -> Bool {
   opaque
 
-  claim if @now < window.start { result }
+  claim if barrier.is_window_after(@now) { result }
 
-  every _, track in @tracks { track.avoids(window) }
+  @cpu.avoids(barrier) and every _, track in @tracks { track.avoids(barrier) }
 }
 
 spec fn Scheduler.late_of(self, id: TrackId) -> [Frame] {
@@ -136,6 +145,8 @@ proof fn cpu_puts_out(before: Scheduler, after: Scheduler, out_before: [Row], ou
 }
 
 pub fn Scheduler.new(start: Ticks) -> Scheduler {
+  claim every barrier: Barrier { result.avoids(barrier) }
+
   Scheduler { now: start, since: start, cpu: CpuTrack(start) }
 }
 
@@ -144,8 +155,8 @@ pub fn Scheduler.apply(edit self, event: Event, policy: Policy, edit out: List<R
   proved require @has_right_handlers()
   claim @applied == old @applied + [event]
   claim puts_out(old self, self, old out, out)
-  claim every window: Period {
-    if policy.covers(window) and (old self).avoids(window) { @avoids(window) }
+  claim every barrier: Barrier {
+    if policy.covers(barrier) and (old self).avoids(barrier) { @avoids(barrier) }
   }
 
   // It does what the event means.
@@ -185,8 +196,8 @@ inline fn Scheduler.act(edit self, event: Event, policy: Policy, edit out: List<
     @activity_of(id) == replay.act((old self).activity_of(id), id, (old self).processor(), event)
   }
 
-  claim every window: Period {
-    if policy.covers(window) and (old self).avoids(window) { @avoids(window) }
+  claim every barrier: Barrier {
+    if policy.covers(barrier) and (old self).avoids(barrier) { @avoids(barrier) }
   }
 
   claim if event.action is :miss(task) {
@@ -322,8 +333,8 @@ inline fn Scheduler.enter(
   claim puts_out(old self, self, old out, out)
   claim @differs_only_on(old self, id)
   claim @activity_of(id) == (old self).activity_of(id).enter(callee, @now)
-  claim every window: Period {
-    if policy.covers(window) and (old self).avoids(window) { @avoids(window) }
+  claim every barrier: Barrier {
+    if policy.covers(barrier) and (old self).avoids(barrier) { @avoids(barrier) }
   }
 
   @track(id).enter(callee, policy, edit out)
@@ -341,8 +352,8 @@ inline fn Scheduler.exit(
   claim puts_out(old self, self, old out, out)
   claim @differs_only_on(old self, id)
   claim @activity_of(id) == (old self).activity_of(id).exit(callee, @since, @now)
-  claim every window: Period {
-    if policy.covers(window) and (old self).avoids(window) { @avoids(window) }
+  claim every barrier: Barrier {
+    if policy.covers(barrier) and (old self).avoids(barrier) { @avoids(barrier) }
   }
 
   @track(id).exit(callee, policy, edit out)
@@ -375,6 +386,9 @@ fn Scheduler.switch_to(edit self, task: Name, policy: Policy, edit out: List<Row
   claim puts_out(old self, self, old out, out)
   claim @differs_only_on(old self, :unknown)
   claim @activity_of(:unknown) == (old self).activity_of(:unknown).cut_off(@now)
+  claim every barrier: Barrier {
+    if policy.covers(barrier) and (old self).avoids(barrier) { @avoids(barrier) }
+  }
 
   // The unknown task's calls go on under its real name, where they can't be matched up.
   if @tracks.has(:unknown) { @cut_off(:unknown, edit out) }
@@ -414,8 +428,8 @@ fn Scheduler.begin_interrupt(edit self, id: TrackId, policy: Policy, edit out: L
       == replay.after_irq((old self).activity_of(other), other, (old self).processor(), id)
   }
 
-  claim every window: Period {
-    if policy.covers(window) and (old self).avoids(window) { @avoids(window) }
+  claim every barrier: Barrier {
+    if policy.covers(barrier) and (old self).avoids(barrier) { @avoids(barrier) }
   }
 
   // An interrupt can't interrupt itself, so its last return must be missing from the trace.
@@ -442,8 +456,8 @@ fn Scheduler.end_interrupt(edit self, id: TrackId, policy: Policy, edit out: Lis
       == replay.after_iret((old self).activity_of(other), other, (old self).processor(), id)
   }
 
-  claim every window: Period {
-    if policy.covers(window) and (old self).avoids(window) { @avoids(window) }
+  claim every barrier: Barrier {
+    if policy.covers(barrier) and (old self).avoids(barrier) { @avoids(barrier) }
   }
 
   if not @is_handling(id) {

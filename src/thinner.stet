@@ -4,7 +4,7 @@
 // the time it's judged, every missed deadline that it could lead up to has been seen. Events leave
 // it one at a time, so that their rows can be printed and needn't pile up.
 import ./judge { Judge }
-import ./policy { Limits, Policy }
+import ./policy { Barrier, Limits, Policy }
 import ./rows { Row }
 import ./rules
 import ./trace { Event, Ticks }
@@ -16,6 +16,9 @@ pub type Thinner {
   judge: Judge = Judge(),
 }
   claim keeps_windows(@judge, @policy, @events())
+  claim every edge: Int {
+    if @policy.limits.is_edge(edge) { @judge.avoids(:edge(edge)) }
+  }
 
   // Whatever has been judged is too early for the window of any miss that's still to come.
   claim if @reached is some(time) {
@@ -25,7 +28,7 @@ pub type Thinner {
 // Says that no missed deadline's window has had anything folded in it, or will have.
 spec fn keeps_windows(judge: Judge, policy: Policy, events: [Event]) -> Bool {
   every event in events {
-    window = policy.limits.window(event.at)
+    window = Barrier.window(policy.limits.window(event.at))
     if event.action is :miss(_) { judge.avoids(window) and policy.covers(window) }
   }
 }

@@ -3,8 +3,8 @@
 // A call is judged when it exits. A brief one joins its caller's run, and the runs wait here, as
 // the caller may turn out to be brief too. Once something inside a call has a row, that call is
 // kept, so all the waiting runs are written first. That puts the rows in order of their ends.
-import ./activity { Activity, EndedCall, Period, running_ticks, ticks_since }
-import ./policy { Policy }
+import ./activity { Activity, EndedCall, running_ticks, ticks_since }
+import ./policy { Barrier, Policy }
 import ./rows { Call, Callee, Cut, Row, TrackId, are_apart, nest_properly, write }
 import ./rules
 import ./runs { Run, calls_of }
@@ -137,25 +137,27 @@ pub type Track {
     }
   }
 
-  // No method folds anything in a window. For an entry or an exit, that depends on the policy.
+  // No method folds anything at a barrier. For an entry or an exit, that depends on the policy.
   claim every method except [enter, push_frame, exit, fold_call] {
-    every window: Period {
-      if (old self).avoids(window) { @avoids(window) }
+    every barrier: Barrier {
+      if (old self).avoids(barrier) { @avoids(barrier) }
     }
   }
 
-// Says that no summary touches a window, whether it's written or waiting.
-spec fn Track.has_folded_outside(self, window: Period) -> Bool {
-  rules.no_summary_touches(@written, window)
-    and every run in @runs { not window.touches(run.start, run.end) }
+// Says that a barrier blocks no summary, whether it's written or waiting.
+spec fn Track.has_folded_outside(self, barrier: Barrier) -> Bool {
+  rules.fold_nothing_at(@written, barrier)
+    and every run in @runs { not barrier.blocks(run.start, run.end) }
 }
 
-// Says too that no run would reach across the window if an open call joined it.
-pub spec fn Track.avoids(self, window: Period) -> Bool {
-  claim if @now < window.start { result }
+// Says too that no run would reach across a window if an open call joined it.
+pub spec fn Track.avoids(self, barrier: Barrier) -> Bool {
+  claim if barrier.is_window_after(@now) { result }
 
-  @has_folded_outside(window) and every run in @runs {
-    if @open.get(run.depth) is some(next) { not window.touches(run.start, next.start) }
+  @has_folded_outside(barrier) and every run in @runs {
+    if @open.get(run.depth) is some(next) and barrier is :window(_) {
+      not barrier.blocks(run.start, next.start)
+    }
   }
 }
 
@@ -216,8 +218,8 @@ pub fn Track.run_until(edit self, time: Ticks) {
 pub fn Track.enter(edit self, callee: Callee, policy: Policy, edit out: List<Row>) {
   claim puts_out(old self, self, old out, out)
   claim @activity == (old @activity).enter(callee, @now)
-  claim every window: Period {
-    if policy.covers(window) and (old self).avoids(window) { @avoids(window) }
+  claim every barrier: Barrier {
+    if policy.covers(barrier) and (old self).avoids(barrier) { @avoids(barrier) }
   }
 
   // A run ends at a window, even one in which this track made no calls.
@@ -245,8 +247,8 @@ pub fn Track.is_in(self, callee: Callee) -> Bool {
 pub fn Track.exit(edit self, callee: Callee, policy: Policy, edit out: List<Row>) {
   claim puts_out(old self, self, old out, out)
   claim @activity == (old @activity).exit(callee, @since(), @now)
-  claim every window: Period {
-    if policy.covers(window) and (old self).avoids(window) { @avoids(window) }
+  claim every barrier: Barrier {
+    if policy.covers(barrier) and (old self).avoids(barrier) { @avoids(barrier) }
   }
 
   if @is_in(callee) {
@@ -363,13 +365,21 @@ fn Track.begins_slice(self, policy: Policy) -> Bool {
     and policy.has_edge_between(run.start, @now)
 }
 
+// Says that a barrier blocks neither the innermost call nor the run that it would make.
+spec fn Track.can_fold_at(self, barrier: Barrier) -> Bool {
+  frame = @open.last() else return false
+  if barrier is :window(window) { return window.start <= window.end < frame.start }
+  not barrier.blocks(frame.start, @now) and every run in @runs {
+    run.depth != @open.size - 1 or not barrier.blocks(run.start, @now)
+  }
+}
+
 // Ends the innermost call, and adds it, with all the calls that it made, to its caller's run.
 fn Track.fold_call(edit self) {
   proved require @open.size > @kept
   claim @activity == (old @activity).end_innermost(@now, none)
-  claim every window: Period {
-    is_past = window.start <= window.end < (old @open)[old @open.size - 1].start
-    if is_past and (old self).avoids(window) { @avoids(window) }
+  claim every barrier: Barrier {
+    if (old self).can_fold_at(barrier) and (old self).avoids(barrier) { @avoids(barrier) }
   }
 
   inner = pop_run(edit @runs, @open.size)
@@ -405,8 +415,8 @@ fn pop_run(edit runs: List<Run>, depth: Size) -> Run? {
 fn Track.write_runs(edit self, edit out: List<Row>) {
   claim @runs.is_empty() and @kept == @open.size and @open == old @open
   claim puts_out(old self, self, old out, out)
-  claim every window: Period {
-    if (old self).has_folded_outside(window) { @avoids(window) }
+  claim every barrier: Barrier {
+    if (old self).has_folded_outside(barrier) { @avoids(barrier) }
   }
 
   @write_runs_to(@open.size, edit out)
@@ -417,8 +427,8 @@ fn Track.write_runs_to(edit self, depth: Size, edit out: List<Row>) {
   proved require @kept <= depth <= @open.size
   claim @kept == depth and every run in @runs { run.depth > depth }
   claim puts_out(old self, self, old out, out)
-  claim every window: Period {
-    if depth == @open.size and (old self).has_folded_outside(window) { @avoids(window) }
+  claim every barrier: Barrier {
+    if depth == @open.size and (old self).has_folded_outside(barrier) { @avoids(barrier) }
   }
 
   count = @runs.find_where(run => run.depth > depth) else @runs.size
@@ -448,8 +458,8 @@ fn Track.write_runs_to(edit self, depth: Size, edit out: List<Row>) {
 fn Track.write_call(edit self, cut: Cut?, edit out: List<Row>) {
   claim puts_out(old self, self, old out, out)
   claim @activity == (old @activity).end_innermost(@now, cut)
-  claim every window: Period {
-    if (old self).has_folded_outside(window) { @avoids(window) }
+  claim every barrier: Barrier {
+    if (old self).has_folded_outside(barrier) { @avoids(barrier) }
   }
 
   @write_runs(edit out)
