@@ -3,7 +3,7 @@
 // A turn is judged when it ends. A brief one joins the run before it, which waits here until a turn
 // comes that can't join it.
 import ./policy { Barrier, Policy }
-import ./rows { Row, are_apart, gaps_among, nest_properly, write }
+import ./rows { Row, TrackId, are_apart, gaps_among, nest_properly, write }
 import ./rules
 import ./trace { Name, Ticks }
 import ./turns { Turn, TurnRun }
@@ -24,11 +24,21 @@ pub type CpuTrack {
   claim every row in @written { row.detail is :turn(_, _) | :turns(_) | :gap(_) }
   claim @gaps == gaps_among(@written) and are_apart(@written, @gaps)
 
+  claim rules.shares_add_up(@written)
+
   // The waiting run fills the time from the last row to this turn, which is a known task's.
   claim if @run is some(run) {
     run.end == @turn.start
       and @turn.task != :unknown
       and every row in @written { row.end <= run.start }
+  }
+
+  // No tick or turn is lost or counted twice.
+  claim every method except [run_for] {
+    every id: TrackId { @ticks_of(id) == (old self).ticks_of(id) }
+  }
+  claim every method except [switch_to] {
+    every task: Name { @count_of(task) == (old self).count_of(task) }
   }
 
   // No method folds anything at a barrier. For a switch, that depends on the policy.
@@ -46,16 +56,39 @@ pub spec fn CpuTrack.avoids(self, barrier: Barrier) -> Bool {
     and if @run is some(run) { not barrier.blocks(run.start, run.end) }
 }
 
+// A task's ticks so far, whether they're written, waiting in the run or in this turn.
+pub spec fn CpuTrack.ticks_of(self, id: TrackId) -> Int {
+  waiting = if @run is some(run) { run.ticks_of(id) } else { 0 }
+  rules.turn_ticks(@written, id) + waiting + if @turn.task == id { @turn.ticks } else { 0 }
+}
+
+// The same, for its number of turns.
+pub spec fn CpuTrack.count_of(self, task: Name) -> Int {
+  id = TrackId.task(task)
+  waiting = if @run is some(run) { run.count_of(id) } else { 0 }
+  rules.turn_count(@written, id) + waiting + if @turn.task == id { 1 } else { 0 }
+}
+
 pub fn CpuTrack.new(start: Ticks) -> CpuTrack { CpuTrack { turn: Turn { task: :unknown, start } } }
 
 // Counts time in which no interrupt had the processor.
-pub fn CpuTrack.run_for(edit self, ticks: Ticks) { @turn.ticks += ticks }
+pub fn CpuTrack.run_for(edit self, ticks: Ticks) {
+  claim every id: TrackId {
+    @ticks_of(id) == (old self).ticks_of(id) + if id == @turn.task { ticks } else { 0 }
+  }
+
+  @turn.ticks += ticks
+}
 
 pub fn CpuTrack.switch_to(edit self, task: Name, now: Ticks, policy: Policy, edit out: List<Row>) {
-  proved require @turn.start <= now
+  proved require @turn.start + @turn.ticks <= now
   claim rows.puts_out(old @written, @written, old out, out)
   claim every barrier: Barrier {
     if policy.covers(barrier) and (old self).avoids(barrier) { @avoids(barrier) }
+  }
+
+  claim every name: Name {
+    @count_of(name) == (old self).count_of(name) + if name == task { 1 } else { 0 }
   }
 
   if @can_fold(now, policy) {
@@ -79,7 +112,7 @@ fn CpuTrack.can_fold(self, now: Ticks, policy: Policy) -> Bool {
 
 // Gives the turn a row of its own. The task is then unknown.
 pub fn CpuTrack.cut_off(edit self, now: Ticks, edit out: List<Row>) {
-  proved require @turn.start <= now
+  proved require @turn.start + @turn.ticks <= now
   claim rows.puts_out(old @written, @written, old out, out)
   claim @turn == Turn { task: :unknown, start: now }
 

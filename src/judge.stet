@@ -5,7 +5,7 @@ import ./replay { activity_after, gaps_in, processor_after, start_of }
 import ./rows { Row, TrackId, on_track }
 import ./rules
 import ./scheduler { Scheduler }
-import ./trace { Event }
+import ./trace { Event, Name }
 
 pub type Judge {
   scheduler: Scheduler? = none,  // it starts at the first event
@@ -29,6 +29,11 @@ pub type Judge {
   }
   claim if @scheduler is some(started) { started.has_right_handlers() }
   claim if @scheduler is some(started) { started.cpu.gaps == gaps_in(started.applied) }
+  claim if @scheduler is some(started) {
+    every task: Name {
+      started.cpu.count_of(task) == rules.switches_to(started.applied, task)
+    }
+  }
 
 pub spec fn Judge.events(self) -> [Event] {
   if @scheduler is some(started) { started.applied } else { [] }
@@ -85,5 +90,6 @@ pub fn Judge.finish(take self, limits: ProofOnly<Limits>, edit out: List<Row>) {
   prove rules.calls_are_counted(events, written)
   proof rules.windows_keep_calls(events, limits, written)
   proof rules.edges_keep_calls(events, limits, written)
+  prove rules.turns_are_counted(events, written)
   prove rules.gaps_are_marked(events, written)
 }

@@ -2,8 +2,8 @@
 import ./activity { EndedCall, Period, running_ticks }
 import ./policy { Barrier, Limits }
 import ./replay { gaps_in, unthinned }
-import ./rows { Row, Summary, TrackId, are_apart, gaps_among, nest_properly, on_track }
-import ./trace { Event }
+import ./rows { Row, Share, Summary, TrackId, are_apart, gaps_among, nest_properly, on_track }
+import ./trace { Event, Name }
 
 pub spec fn all_hold(events: [Event], limits: Limits, written: [Row]) -> Bool {
   ticks_are_kept(events, written)
@@ -12,6 +12,7 @@ pub spec fn all_hold(events: [Event], limits: Limits, written: [Row]) -> Bool {
     and windows_are_kept(events, limits, written)
     and calls_are_counted(events, written)
     and gaps_are_marked(events, written)
+    and turns_are_counted(events, written)
     and edges_are_kept(events, limits, written)
 }
 
@@ -145,6 +146,56 @@ pub spec fn at_depth(calls: [EndedCall], depth: Int) -> [EndedCall] {
 pub spec fn gaps_are_marked(events: [Event], written: [Row]) -> Bool {
   gaps_among(on_track(written, :cpu)) == gaps_in(events)
     and every id: TrackId { are_apart(on_track(written, id), gaps_in(events)) }
+}
+
+// Rule 7. Only ticks are claimed of the unknown task, whose turns have no row if they have no
+// length.
+pub spec fn turns_are_counted(events: [Event], written: [Row]) -> Bool {
+  cpu_rows = on_track(written, :cpu)
+  shares_add_up(cpu_rows) and every id: TrackId {
+    (if id is :unknown | :task(_) {
+      turn_ticks(cpu_rows, id) == running_ticks(unthinned(events, id).ran)
+    }) and if id is :task(name) { turn_count(cpu_rows, id) == switches_to(events, name) }
+  }
+}
+
+pub spec fn switches_to(events: [Event], task: Name) -> Int {
+  events.count(event => event.action == :switch(task))
+}
+
+pub spec fn shares_add_up(cpu_rows: [Row]) -> Bool {
+  every row in cpu_rows {
+    if row.detail is :turns(turns) {
+      turns.ticks == turns.shares.sum(share => share.ticks)
+        and turns.count == turns.shares.sum(share => share.count)
+    }
+  }
+}
+
+// The ticks in a task's `turn` and `share` rows.
+pub spec fn turn_ticks(cpu_rows: [Row], id: TrackId) -> Int {
+  cpu_rows.sum(row => match row.detail {
+    :turn(task, ticks) if task == id => ticks
+    :turns(turns) => share_ticks(turns.shares, id)
+    else => 0
+  })
+}
+
+// How many turns those rows stand for.
+pub spec fn turn_count(cpu_rows: [Row], id: TrackId) -> Int {
+  cpu_rows.sum(row => match row.detail {
+    :turn(task, _) if task == id => 1
+    :turns(turns) => share_count(turns.shares, id)
+    else => 0
+  })
+}
+
+pub spec fn share_ticks(shares: [Share], id: TrackId) -> Int {
+  shares.sum(share => if share.task == id { share.ticks } else { 0 })
+}
+
+pub spec fn share_count(shares: [Share], id: TrackId) -> Int {
+  shares.sum(share => if share.task == id { share.count } else { 0 })
 }
 
 // Rule 8. What it says of windows and gaps is in rules 4 and 6.

@@ -23,7 +23,7 @@ pub type Scheduler {
   // Every event so far.
   pub readonly applied: ProofOnly<List<Event>> = proof_only([]),
 }
-  claim @since <= @cpu.turn.start <= @now
+  claim @since <= @cpu.turn.start <= @now - @cpu.turn.ticks
   claim every id in @interrupts { id is :interrupt(_) }
   claim every id, track in @tracks { track.id == id and id != :cpu }
   claim every _, track in @tracks { track.now <= @now }
@@ -44,6 +44,16 @@ pub type Scheduler {
         and track.now <= @since
         and are_apart(track.written, @cpu.gaps)
     }
+  }
+
+  // A task's turns have the ticks that its track has.
+  claim every id: TrackId {
+    if id is :unknown | :task(_) { @cpu.ticks_of(id) == @ticks_of(id) }
+  }
+
+  // Only a switch begins a turn.
+  claim every method except [track, apply, act, switch_to] {
+    every task: Name { @cpu.count_of(task) == (old self).cpu.count_of(task) }
   }
 
   // A late call stays late.
@@ -154,6 +164,7 @@ pub fn Scheduler.apply(edit self, event: Event, policy: Policy, edit out: List<R
   require event.at >= @now
   proved require @has_right_handlers()
   claim @applied == old @applied + [event]
+  claim @adds_turn_of(old self, event)
   claim puts_out(old self, self, old out, out)
   claim every barrier: Barrier {
     if policy.covers(barrier) and (old self).avoids(barrier) { @avoids(barrier) }
@@ -188,6 +199,7 @@ pub fn Scheduler.apply(edit self, event: Event, policy: Policy, edit out: List<R
 inline fn Scheduler.act(edit self, event: Event, policy: Policy, edit out: List<Row>) {
   proved require @has_right_handlers()
   proved require if event.action is :lost(_) { @now <= event.at } else { @now == event.at }
+  claim @adds_turn_of(old self, event)
   claim @has_ticks_of(old self)
   claim puts_out(old self, self, old out, out)
   claim @processor() == (old self).processor().after(event)
@@ -238,6 +250,17 @@ pub fn Scheduler.finish(edit self, edit out: List<Row>) {
     }
   }
 
+  // No turn is still waiting for a row.
+  claim every id: TrackId {
+    if id is :unknown | :task(_) {
+      rules.turn_ticks(@cpu.written, id) == running_ticks(@activity_of(id).ran)
+    }
+  }
+
+  claim every task: Name {
+    rules.turn_count(@cpu.written, :task(task)) == (old self).cpu.count_of(task)
+  }
+
   @cut_off_turn(edit out)
   spec before = self
   ids = @tracks.keys()
@@ -276,6 +299,12 @@ fn Scheduler.finish_track(edit self, id: TrackId, edit out: List<Row>) {
   claim @has_finished(id)
 
   @track(id).finish(edit out)
+}
+
+pub spec fn Scheduler.adds_turn_of(self, before: Scheduler, event: Event) -> Bool {
+  every task: Name {
+    @cpu.count_of(task) == before.cpu.count_of(task) + rules.switches_to([event], task)
+  }
 }
 
 spec fn Scheduler.ticks_of(self, id: TrackId) -> Int { @tracks.get(id)?.ticks else 0 }
@@ -388,6 +417,10 @@ fn Scheduler.switch_to(edit self, task: Name, policy: Policy, edit out: List<Row
   claim @activity_of(:unknown) == (old self).activity_of(:unknown).cut_off(@now)
   claim every barrier: Barrier {
     if policy.covers(barrier) and (old self).avoids(barrier) { @avoids(barrier) }
+  }
+
+  claim every name: Name {
+    @cpu.count_of(name) == (old self).cpu.count_of(name) + if name == task { 1 } else { 0 }
   }
 
   // The unknown task's calls go on under its real name, where they can't be matched up.

@@ -1,5 +1,6 @@
 // Turns, and the runs that brief ones are folded into.
 import ./rows { Row, Share, TrackId, Turns, nest_properly }
+import ./rules { share_count, share_ticks, shares_add_up, turn_count, turn_ticks }
 import ./trace { Ticks }
 
 // A task's time from one switch to the next.
@@ -22,9 +23,21 @@ pub type TurnRun {
 }
   claim @start <= @end and are_turns_in(@unfolded, @start, @end)
 
+  // The shares break down the run, and so do the turns' own rows while it has them.
+  claim every task, share in @shares { share.task == task }
+  claim @ticks == @shares.values().sum(share => share.ticks)
+  claim @count == @shares.values().sum(share => share.count)
+  claim is_worth_folding(@count, @shares.size) or every id: TrackId {
+    turn_ticks(@unfolded, id) == @ticks_of(id) and turn_count(@unfolded, id) == @count_of(id)
+  }
+
+pub spec fn TurnRun.ticks_of(self, id: TrackId) -> Int { share_ticks(@shares.values(), id) }
+
+pub spec fn TurnRun.count_of(self, id: TrackId) -> Int { share_count(@shares.values(), id) }
+
 // Says that these rows are turns, folded or not, that follow one another between two times.
 pub spec fn are_turns_in(rows: [Row], start: Int, end: Int) -> Bool {
-  nest_properly(rows) and every row in rows {
+  nest_properly(rows) and shares_add_up(rows) and every row in rows {
     row.track == :cpu
       and row.detail is :turn(_, _) | :turns(_)
       and start <= row.start
@@ -35,10 +48,14 @@ pub spec fn are_turns_in(rows: [Row], start: Int, end: Int) -> Bool {
 pub fn TurnRun.new(start: Ticks) -> TurnRun { TurnRun { start, end: start } }
 
 // Says whether a `turns` row and its shares would be fewer rows than the turns.
-fn TurnRun.is_worth_folding(self) -> Bool { 1 + @shares.size < @count }
+fn is_worth_folding(turns: Int, tasks: Size) -> Bool { 1 + tasks < turns }
 
 pub fn TurnRun.add(edit self, turn: Turn, end: Ticks) {
   proved require @end == turn.start and turn.start <= end
+  claim every id: TrackId {
+    @ticks_of(id) == (old self).ticks_of(id) + (if id == turn.task { turn.ticks } else { 0 })
+      and @count_of(id) == (old self).count_of(id) + if id == turn.task { 1 } else { 0 }
+  }
 
   edit share = @shares.get_or_insert(turn.task, Share { task: turn.task, ticks: 0, count: 0 })
   share.ticks += turn.ticks
@@ -47,13 +64,20 @@ pub fn TurnRun.add(edit self, turn: Turn, end: Ticks) {
   @ticks += turn.ticks
   @count += 1
   @end = end
-  if @is_worth_folding() { @unfolded.clear() } else { @unfolded.push(turn.row(end)) }
+  if is_worth_folding(@count, @shares.size) {
+    @unfolded.clear()
+  } else {
+    @unfolded.push(turn.row(end))
+  }
 }
 
 pub fn TurnRun.rows(take self) -> List<Row> {
   claim are_turns_in(result, @start, @end)
+  claim every id: TrackId {
+    turn_ticks(result, id) == @ticks_of(id) and turn_count(result, id) == @count_of(id)
+  }
 
-  if not @is_worth_folding() { return take @unfolded }
+  if not is_worth_folding(@count, @shares.size) { return take @unfolded }
 
   var shares = @shares.values()
   shares.sort_by(share => -share.ticks)  // The sort is stable, which settles ties.
