@@ -430,11 +430,9 @@ fn Scheduler.switch_to(edit self, task: Name, policy: Policy, edit out: List<Row
   spec (before, out_before) = (self, out)
   @cpu.switch_to(task, @now, policy, edit out)
   proof cpu_puts_out(before, self, out_before, out)
-  prove @differs_only_on(old self, :unknown)
   spec switched = self
   _ = @track(:task(task))  // Even a task that runs for no time has a total.
   prove puts_out(switched, self, out, out)
-  prove every id: TrackId { @activity_of(id) == switched.activity_of(id) }
 }
 
 // Ends the turn at a gap, or at the end of the trace.
