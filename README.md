@@ -1,7 +1,8 @@
 # thin-trace
 
-Shrinks a real-time system's execution trace by folding runs of brief calls into summaries. It keeps
-full detail around missed deadlines, and each task's exact running time.
+Shrinks a real-time system's execution trace by folding runs of brief calls into summaries, and with
+`--turns`, runs of brief turns between task switches too. It keeps full detail around missed
+deadlines, and each task's exact running time.
 
 Build it with `stet release -o out/thin-trace`. It reads a file, or else standard input:
 
@@ -89,10 +90,14 @@ come out to be printed:
 - Spans nest on every track: two are either apart, or one is a call that holds the other.
 - A call that's open when a deadline is missed has a row of its own, on whichever track it is,
   including `unknown`.
-- So has every call that touches the window around a missed deadline, and no summary touches one.
+- So has every call that touches the window around a missed deadline, or crosses an edge. No
+  `summary` or `turns` row does either.
 - Every call is in just one row. A `call` has its function, start, end, `ticks` and `cut`. A
   `summary` covers its calls, none of which is cut, and has their exact `count`, `nested` and
   `ticks`.
+- Each task's `turn` and `share` rows add up to exactly the ticks for which it ran, and to the
+  number of switches to it. For `unknown`, just the ticks are proved. A `turns` row's `ticks` and
+  `count` are the sums of its shares'.
 - Each `lost` has its `gap`, with the right ends and count, and no span reaches into one.
 
 All of that is about what the events show. A call that a gap divides counts as two, each of them
@@ -103,15 +108,18 @@ as right as those are.
 
 Only tested, mostly against a plain model on generated traces:
 - Reading the options and the lines, handing each event to the buffer, and printing the rows.
-- That brief calls do get folded and long ones don't, and how many go in each summary. A tool that
-  folded nothing would keep all the rules above.
-- A summary's name and exact ends, each `own` taken by itself, the `miss` rows, and the `turn` rows,
-  beyond their keeping apart from each other and from gaps.
+- That brief calls and turns do get folded and the others don't, and how many go in each run. A tool
+  that folded nothing would keep all the rules above.
+- A summary's name and exact ends, each `own` taken by itself, and the `miss` rows.
+- Each `turn`, `turns` and `share` row taken by itself: its exact ends, and which turns it counts.
+- The order of the shares, and where a run is written among other tracks' rows.
+- That `--turns` changes no row of any other track.
 - That the JSON has the table's rows, in the same order. It hasn't been tried in a viewer, and one
   that reads numbers as floats will misplace spans whose ticks are above 2^53.
-- That memory doesn't grow with the trace's length, or as the buffer is emptied. test/memory.sh
-  needs GNU time, and is skipped without it.
-- That no kind of event is slowed by how many came before it (test/growth.sh).
+- That memory doesn't grow with the trace's length, however long a run is, or as the buffer is
+  emptied. test/memory.sh needs GNU time, and is skipped without it.
+- That no kind of event is slowed by how many came before it (test/growth.sh), and that empty
+  slices cost no time (test/large.sh).
 
 That time never runs backward, that no number overflows and that no index is out of range are
 checked at run time. The proofs say nothing of a run that such a check stops.
