@@ -1,7 +1,9 @@
 # Notes
 
 ## Open questions
-None.
+- Should `--fold` give way to a missed deadline and to an edge? Its ticket says that every call of
+  the function is folded, and mentions neither. Rules 3, 4 and 8 forbid that for a call that touches
+  a window or crosses an edge, so such a call keeps its row.
 
 ## Rules that must always hold
 1. Each task's total running ticks are the same before and after thinning.
@@ -15,6 +17,8 @@ None.
    ticks, and to the number of turns that it had.
 8. No `summary` or `turns` row crosses an edge, reaches into a gap or touches the window around a
    missed deadline.
+9. `--fold` changes no `total` row, and no row of the `cpu` track.
+10. Memory doesn't grow with the number of calls inside a call that `--fold` names.
 
 They hold whatever the options.
 
@@ -34,7 +38,11 @@ They hold whatever the options.
 - An interrupt never nests in itself. If it comes again before its `iret`, or an outer one returns
   first, it's cut off there. An `iret` with no `irq` is cut at the start, and has no length.
 - A call that's cut is never folded, since its length isn't known. Nor is any caller of a kept call.
-- A brief call with no brief neighbor is a summary of one.
+- A call that `--fold` names, or one inside it on the same track, is folded just as a brief call is,
+  however long it runs. If the named call has to be kept, those inside it are still folded.
+- A named call that's cut off ends there, so nothing after a gap is inside it. Nor is anything
+  inside one whose `enter` the trace doesn't show.
+- A folded call with no folded neighbor is a summary of one.
 - Every switch begins a turn, even one to the task that's already running.
 - A run of turns is written where the row of the turn after it is, or would have been, and ahead of
   that row. Apart from that, rows of different tracks come in no particular order.
