@@ -12,9 +12,10 @@ pub fn thin(
   after: Int = 0,
   turns: Int = 0,
   slice: Int = 0,
+  fold: [Text] = [],
 ) -> List<Text> {
   var thinner = Thinner(Limits { brief, before, after, turns, slice })
-  var parser = trace.Parser(), out = List<Row>()
+  var parser = trace.Parser(fold.map(name => copy name.bytes)), out = List<Row>()
   for line in lines.split(',') {
     event = parser.parse(line) else continue
     while thinner.release(event.at, edit out) {}
@@ -33,7 +34,8 @@ pub fn spans(
   before: Int = 0,
   after: Int = 0,
   slice: Int = 0,
+  fold: [Text] = [],
 ) -> List<Text> {
-  thin(lines, brief, before, after, slice: slice)
+  thin(lines, brief, before, after, slice: slice, fold: fold)
     .filter(row => not row.starts_with("turn") and not row.starts_with("total"))
 }

@@ -8,20 +8,24 @@ import ./rows { Row }
 import ./thinner { Thinner }
 import ./trace { Names, Ticks }
 
+type FunctionName = Text where not it.is_empty(), "needs a function's name"
+
 // Shrinks a scheduler trace by folding runs of brief calls into summaries.
 data Options {
-  file: cli.FileOrDash?,   // the trace, or else standard input
-  brief: Ticks = 100,      // fold calls that run for fewer ticks than this
-  before: Ticks = 10_000,  // fold nothing for this long before a missed deadline
-  after: Ticks = 1_000,    // fold nothing for this long after one
-  turns: Ticks = 0,        // fold turns that run for fewer ticks than this
-  slice: Ticks = 0,        // fold nothing across a multiple of this, unless it's 0
-  format: Format = :tsv,   // a table, or JSON for a trace viewer
+  file: cli.FileOrDash?,     // the trace, or else standard input
+  brief: Ticks = 100,        // fold calls that run for fewer ticks than this
+  fold: List<FunctionName>,  // fold this function's calls and those inside them, however long
+  before: Ticks = 10_000,    // fold nothing for this long before a missed deadline
+  after: Ticks = 1_000,      // fold nothing for this long after one
+  turns: Ticks = 0,          // fold turns that run for fewer ticks than this
+  slice: Ticks = 0,          // fold nothing across a multiple of this, unless it's 0
+  format: Format = :tsv,     // a table, or JSON for a trace viewer
 }
 
 Options is cli.Cli {
   file as "FILE",
   brief as "--brief TICKS",
+  fold as "--fold NAME",
   before as "--before TICKS",
   after as "--after TICKS",
   turns as "--turns TICKS",
@@ -37,7 +41,8 @@ type Failure =
 fn thin(options: Options, print: fn([u8]) fails Failure) {
   Options { brief, before, after, turns, slice, .. } = options
   var thinner = Thinner(Limits { brief, before, after, turns, slice })
-  var parser = trace.Parser(), ready = List<Row>(), number = 0
+  var parser = trace.Parser(options.fold.map(name => system.raw_name_bytes(name)))
+  var ready = List<Row>(), number = 0
   input = io.reader_or_stdin(options.file?.path()) catch e { fail Failure.read_failed(e) }
   print(options.format.header)
 

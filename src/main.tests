@@ -63,6 +63,68 @@ test "--brief sets which calls are folded" with scenarios {
   })
 }
 
+test "--fold takes whole names, with their case and spaces, even with --brief 0" with scenarios {
+  input = "0 switch a\n1 enter log line\n2 enter put\n3 exit put\n4 exit log line\n5 enter poll\n"
+    + "8 exit poll\n9 enter put\n10 exit put\n11 enter log\n12 exit log\n13 enter Poll\n"
+    + "14 exit Poll\n15 enter poll_all\n16 exit poll_all\n"
+  expected = """
+    kind\ttrack\tstart\tend\tticks\town\tcount\tnested\tcut\tname
+    summary\ttask:a\t1\t8\t6\t6\t2\t1\t-\t-
+    call\ttask:a\t9\t10\t1\t1\t1\t-\t-\tput
+    call\ttask:a\t11\t12\t1\t1\t1\t-\t-\tlog
+    call\ttask:a\t13\t14\t1\t1\t1\t-\t-\tPoll
+    call\ttask:a\t15\t16\t1\t1\t1\t-\t-\tpoll_all
+    turn\tcpu\t0\t16\t16\t-\t-\t-\t-\ttask:a
+    total\ttask:a\t-\t-\t16\t6\t-\t-\t-\t-
+
+    """
+  with_tool(() => {
+    expect run_command("--brief 0 --fold 'log line' --fold poll", input: input)
+      == CommandResult { stdout: expected }
+  })
+}
+
+test "--fold can name any function that a trace can" with scenarios {
+  name = each("café", "map<a, b>::get", "-[View draw]", "\u{10fe80}")
+
+  // A real machine escapes the last of those in an argument, but the simulated one doesn't.
+  argument = system.decode_file_name(name)
+  with_tool(() => {
+    result = run_command("--brief 0 '--fold={argument}'", input: "0 enter {name}\n1 exit {name}\n")
+    expect result.stdout.contains("summary\tunknown\t0\t1\t1\t1\t1\t0\t-\t{name}\n")
+  })
+}
+
+test "a name that's repeated or never called changes nothing, even in JSON" with scenarios {
+  input = "0 switch a\n1 enter poll\n201 exit poll\n202 enter poll\n502 exit poll\n"
+  expected = [
+    `{"traceEvents":[`,
+    `{"ph":"M","pid":1,"tid":1,"name":"thread_name","args":{"name":"cpu"}},`,
+    `{"ph":"X","pid":1,"tid":1,"name":"task:a","cat":"turn","ts":0,"dur":502,`
+      + `"args":{"ticks":502}},`,
+    `{"ph":"X","pid":1,"tid":3,"name":"2 brief calls of poll","cat":"summary","ts":1,"dur":501,`
+      + `"args":{"ticks":500,"count":2,"nested":0}},`,
+    `{"ph":"i","pid":1,"tid":3,"name":"total","cat":"total","ts":502,"s":"t",`
+      + `"args":{"ticks":502,"own":2}},`,
+    `{"ph":"M","pid":1,"tid":3,"name":"thread_name","args":{"name":"task:a"}}`,
+    `]}`,
+  ]
+
+  options = each("--fold poll", "--fold absent --fold poll --fold poll")
+  with_tool(() => {
+    expect run_command("{options} --format json", input: input)
+      == CommandResult { stdout: expected.join("\n") + "\n" }
+  })
+}
+
+test "--fold needs a name" with scenarios {
+  options = each("--fold", "--fold ''", "--fold=", "--fold f --fold ''", "--fold --brief 5")
+  with_tool(() => {
+    result = run_command(options, input: "0 switch a\n")
+    expect result.exit_code == 2 and result.stdout.is_empty() and result.stderr.contains("--fold")
+  })
+}
+
 test "--before and --after set the window around a missed deadline" with scenarios {
   input = "0 switch a\n0 enter f\n1 exit f\n4 miss a\n9 enter g\n9 exit g\n"
   with_tool(() => {

@@ -26,7 +26,7 @@ pub spec fn Processor.is_within(self, inner: TrackId, id: TrackId) -> Bool {
 pub spec fn Processor.after(self, event: Event) -> Processor {
   later = Processor { ..self, now: event.at }
   match event.action {
-    :enter(_) | :exit(_) | :miss(_) => later
+    :enter(_, _) | :exit(_) | :miss(_) => later
     :switch(name) => Processor { ..later, task: :task(name) }
     :irq(name) => Processor { ..later, interrupts: @outside(:interrupt(name)) + [:interrupt(name)] }
     :iret(name) => Processor { ..later, interrupts: @outside(:interrupt(name)) }
@@ -44,7 +44,7 @@ pub spec fn step(past: Activity, id: TrackId, cpu: Processor, event: Event) -> A
 // What an event adds, apart from the running time before it.
 pub spec fn act(past: Activity, id: TrackId, cpu: Processor, event: Event) -> Activity {
   match event.action {
-    :enter(name) if id == cpu.running() => past.enter(:function(name), cpu.now)
+    :enter(name, _) if id == cpu.running() => past.enter(:function(name), cpu.now)
     :exit(name) if id == cpu.running() => past.exit(:function(name), cpu.since, cpu.now)
     :switch(_) if id == :unknown => past.cut_off(cpu.now)
     :irq(name) => after_irq(past, id, cpu, :interrupt(name))

@@ -37,7 +37,7 @@ pub data Call {
   cut: Cut?,
 }
 
-// A run of brief calls that one caller made, one after another.
+// A run of brief or routine calls that one caller made, one after another.
 pub data Summary {
   callee: Callee?,  // none unless they all called the same thing
   ticks: Ticks,     // their running time, without the time between them

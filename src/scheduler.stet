@@ -217,7 +217,7 @@ inline fn Scheduler.act(edit self, event: Event, policy: Policy, edit out: List<
   }
 
   match event.action {
-    :enter(name) => @enter(@running(), :function(name), policy, edit out)
+    :enter(name, is_named) => @enter(@running(), :function(name), is_named, policy, edit out)
     :exit(name) => @exit(@running(), :function(name), policy, edit out)
     :switch(task) => @switch_to(task, policy, edit out)
     :irq(name) => @begin_interrupt(:interrupt(name), policy, edit out)
@@ -354,6 +354,7 @@ inline fn Scheduler.enter(
   edit self,
   id: TrackId,
   callee: Callee,
+  is_named: Bool,
   policy: Policy,
   edit out: List<Row>,
 ) {
@@ -366,7 +367,7 @@ inline fn Scheduler.enter(
     if policy.covers(barrier) and (old self).avoids(barrier) { @avoids(barrier) }
   }
 
-  @track(id).enter(callee, policy, edit out)
+  @track(id).enter(callee, is_named, policy, edit out)
 }
 
 inline fn Scheduler.exit(
@@ -472,7 +473,7 @@ fn Scheduler.begin_interrupt(edit self, id: TrackId, policy: Policy, edit out: L
   }
 
   prove not @interrupts.has(id)
-  @enter(id, :handler, policy, edit out)
+  @enter(id, :handler, is_named: false, policy, edit out)
   @interrupts.push(id)
 }
 

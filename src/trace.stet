@@ -7,7 +7,7 @@ pub type Ticks = Int where it >= 0
 pub type Name = Size
 
 pub type Action =
-  | enter(Name)
+  | enter(function: Name, is_named: Bool)  // says whether `--fold` names the function
   | exit(Name)
   | switch(Name)
   | irq(Name)
@@ -45,9 +45,15 @@ fn Names.intern(edit self, bytes: [u8]) -> Name {
 
 fn is_control(c: Char) -> Bool { Int(c) is 0..=0x1f | 0x7f..=0x9f }
 
-pub type Parser { pub readonly names: Names = Names {}, latest: Ticks = 0 }
+pub type Parser {
+  pub readonly names: Names = Names {},
+  latest: Ticks = 0,
 
-pub fn Parser.new() -> Parser { Parser {} }
+  // The functions that `--fold` names. Adding them to `names` would renumber the JSON's tracks.
+  fold: Set<List<u8>>,
+}
+
+pub fn Parser.new(fold: [List<u8>] = []) -> Parser { Parser { fold: Set.of(fold) } }
 
 // Returns none for a blank line or a comment.
 pub fn Parser.parse(edit self, line: [u8]) -> Event? {
@@ -60,7 +66,7 @@ pub fn Parser.parse(edit self, line: [u8]) -> Event? {
 
   (word, rest) = first_word(after_tick)
   action: Action = match word {
-    "enter" => :enter(@names.intern(rest))
+    "enter" => :enter(@names.intern(rest), @fold.has(rest))
     "exit" => :exit(@names.intern(rest))
     "switch" => :switch(@names.intern(rest))
     "irq" => :irq(@names.intern(rest))

@@ -4,7 +4,7 @@ fn parse_one(line: [u8]) -> Event? {
 }
 
 test "each kind of event is read" {
-  expect parse_one("1 enter f") == Event { at: 1, action: :enter(0) }
+  expect parse_one("1 enter f") == Event { at: 1, action: :enter(0, false) }
   expect parse_one("2 exit f") == Event { at: 2, action: :exit(0) }
   expect parse_one("3 switch a") == Event { at: 3, action: :switch(0) }
   expect parse_one("4 irq timer") == Event { at: 4, action: :irq(0) }
@@ -21,7 +21,7 @@ test "blank lines and comments are skipped" {
 test "a name is the rest of its line, and is stored once" {
   var parser = Parser()
   expect parser.parse(" 1\tswitch  Tmr Svc ") == Event { at: 1, action: :switch(0) }
-  expect parser.parse("1 enter café") == Event { at: 1, action: :enter(1) }
+  expect parser.parse("1 enter café") == Event { at: 1, action: :enter(1, false) }
   expect parser.parse("1 miss Tmr Svc") == Event { at: 1, action: :miss(0) }
   expect parser.names.text(0) == "Tmr Svc" and parser.names.text(1) == "café"
 }

@@ -1,7 +1,7 @@
 // The call stack and running time of one task or interrupt, and the folding of its calls.
 //
-// A call is judged when it exits. A brief one joins its caller's run, and the runs wait here, as
-// the caller may turn out to be brief too. Once something inside a call has a row, that call is
+// A call is judged when it exits. A brief or routine one joins its caller's run, and the runs wait
+// here, as the caller may be folded too. Once something inside a call has a row, that call is
 // kept, so all the waiting runs are written first. That puts the rows in order of their ends.
 import ./activity { Activity, EndedCall, running_ticks, ticks_since }
 import ./policy { Barrier, Policy }
@@ -16,6 +16,7 @@ pub data Frame {
   start: Ticks,
   ticks_at_start: Ticks,  // the track's `ticks` when it began
   caller_own: Ticks,      // the track's `own` when it began
+  is_routine: Bool,       // `--fold` names its function, or that of a call around it
 }
 
 // The start of a stretch, and the track's counts at that time.
@@ -215,7 +216,7 @@ pub fn Track.run_until(edit self, time: Ticks) {
   @now = time
 }
 
-pub fn Track.enter(edit self, callee: Callee, policy: Policy, edit out: List<Row>) {
+pub fn Track.enter(edit self, callee: Callee, is_named: Bool, policy: Policy, edit out: List<Row>) {
   claim puts_out(old self, self, old out, out)
   claim @activity == (old @activity).enter(callee, @now)
   claim every barrier: Barrier {
@@ -224,11 +225,12 @@ pub fn Track.enter(edit self, callee: Callee, policy: Policy, edit out: List<Row
 
   // A run ends at a window, even one in which this track made no calls.
   if @runs.last() is some(run) and policy.has_window_since(run.start) { @write_runs(edit out) }
-  @push_frame(callee)
+  @push_frame(callee, is_named)
 }
 
-fn Track.push_frame(edit self, callee: Callee) {
-  @open.push(Frame { callee, start: @now, ticks_at_start: @ticks, caller_own: @own })
+fn Track.push_frame(edit self, callee: Callee, is_named: Bool) {
+  is_routine = is_named or (@open.last() is some(caller) and caller.is_routine)
+  @open.push(Frame { callee, start: @now, ticks_at_start: @ticks, caller_own: @own, is_routine })
   @open_counts.increment(callee)
   @activity = proof_only(@activity.enter(callee, @now))
   @own = 0
@@ -297,7 +299,7 @@ pub fn Track.mark_stray_exit(edit self, callee: Callee, edit out: List<Row>) {
   claim puts_out(old self, self, old out, out)
   claim @activity == (old @activity).exit_unentered(callee, @now, @now)
 
-  @push_frame(callee)
+  @push_frame(callee, is_named: false)
   @write_call(:start, edit out)
 }
 
@@ -351,7 +353,7 @@ pub fn Track.finish(edit self, edit out: List<Row>) {
 fn Track.can_fold(self, policy: Policy) -> Bool {
   frame = @open[@open.size - 1]
   @open.size > @kept
-    and policy.is_brief(@ticks - frame.ticks_at_start)
+    and (frame.is_routine or policy.is_brief(@ticks - frame.ticks_at_start))
     and not policy.has_window_since(frame.start)
     and not policy.has_edge_between(frame.start, @now)
 }

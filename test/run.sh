@@ -33,6 +33,7 @@ expect_exit 2 "$PROGRAM" < .
 
 expect_exit 0 "$PROGRAM" --help
 expect_text out usage
+expect_text out '--fold NAME'
 
 if [ -w /dev/full ]; then
   expect_exit 3 sh -c '"$PROGRAM" in > /dev/full'
