@@ -4,6 +4,7 @@ import ./model { Line, Model }
 
 pub type Few = Int where 0 <= it <= 12
 pub type Length = Int where 0 <= it <= 150
+pub type NameCount = Int where 0 <= it <= 3
 
 // Out of every hundred lines, `damage` are of any kind at all, whether or not that makes sense.
 // If it `is_busy`, half of the rest are switches, so that turns come in runs.
@@ -17,6 +18,7 @@ pub data Case {
   after: Few,
   turns: Few,
   slice: Few,
+  named: NameCount,  // how many of the three functions `--fold` names
 }
 
 const words: List<Text> = ["enter", "exit", "switch", "irq", "iret", "miss", "lost"]
@@ -58,11 +60,15 @@ pub fn Case.lines(self) -> List<Line> {
   lines
 }
 
-pub fn Case.model(self) -> Model { Model(@lines(), @brief, @before, @after, @turns, @slice) }
+pub fn Case.fold(self) -> List<Text> { List.filled_by(@named, i => "{i + 1}") }
 
-// Has a test try the case with `turns` and `slice` each on and off.
+pub fn Case.model(self) -> Model {
+  Model(@lines(), @brief, @before, @after, @turns, @slice, @fold())
+}
+
+// Has a test try the case with `turns`, `slice` and `named` each on and off.
 pub fn Case.with_each_option(self) -> Case {
-  Case { ..self, turns: each(0, @turns), slice: each(0, @slice) }
+  Case { ..self, turns: each(0, @turns), slice: each(0, @slice), named: each(0, @named) }
 }
 
 pub fn Case.text(self, separator: Str) -> Text { text_of(@lines(), separator) }
@@ -83,7 +89,10 @@ pub fn fixed_cases() -> List<Case> {
     after: 3,
     turns: 0,
     slice: 0,
+    named: 0,
   })
 
-  quiet + quiet[..3].map(case => Case { ..case, is_busy: true, turns: 6, slice: 12 })
+  quiet
+    + quiet[..3].map(case => Case { ..case, is_busy: true, turns: 6, slice: 12 })
+    + quiet[..3].map(case => Case { ..case, brief: 0, named: 1 })
 }

@@ -3,7 +3,9 @@ import ./cases { Case, fixed_cases, text_of }
 import ./helpers { thin }
 import ./model { Line, Model }
 
-fn Case.thinned(self) -> List<Text> { thin(@text(","), @brief, @before, @after, @turns, @slice) }
+fn Case.thinned(self) -> List<Text> {
+  thin(@text(","), @brief, @before, @after, @turns, @slice, @fold())
+}
 
 // A row of the output, with 0 for a dash.
 data Printed {
@@ -47,13 +49,13 @@ test "the rows are the model's when the ticks are huge" (drawn: Case) {
   lines = case.lines().map(line => Line { ..line, at: line.at * scale })
   (brief, before, after) = (case.brief * scale, case.before * scale, case.after * scale)
   (turns, slice) = (case.turns * scale, case.slice * scale)
-  expect thin(text_of(lines, ","), brief, before, after, turns, slice).sorted()
-    == Model(lines, brief, before, after, turns, slice).rows()
+  expect thin(text_of(lines, ","), brief, before, after, turns, slice, case.fold()).sorted()
+    == Model(lines, brief, before, after, turns, slice, case.fold()).rows()
 }
 
 test "thinning changes no track's ticks, and loses no call" (case: Case) {
   thinned = case.printed()
-  whole = Case { ..case, brief: 0 }.printed()
+  whole = Case { ..case, brief: 0, named: 0 }.printed()
   for total in whole.filter(row => row.kind == "total") {
     rows = thinned.filter(row => row.track == total.track)
     expect rows.sum(row => row.own) == total.ticks
@@ -69,6 +71,22 @@ test "folding turns moves no other row, and puts each run where the next turn wa
   }
 
   expect case.thinned() == expected
+}
+
+fn Case.totals_and_cpu_rows(self) -> List<Text> {
+  @thinned().filter(row => row.starts_with("total ") or row.contains(" cpu "))
+}
+
+test "naming functions changes no total, and no row of the cpu track" (case: Case) {
+  expect case.totals_and_cpu_rows() == Case { ..case, named: 0 }.totals_and_cpu_rows()
+}
+
+// Interrupts can't be named, so they're left out.
+test "naming every function writes the same rows, in order, as if all were brief" (case: Case) {
+  lines = text_of(case.lines().filter(line => line.word is not "irq" | "iret"), ",")
+  Case { brief, before, after, turns, slice, .. } = case
+  expect thin(lines, brief, before, after, turns, slice, Case { ..case, named: 3 }.fold())
+    == thin(lines, Int.max_value(), before, after, turns, slice)
 }
 
 test "a task's turns and shares add up to its ticks and its switches" (case: Case) {

@@ -195,6 +195,7 @@ test "in JSON, a run of turns is one span, with its shares as arguments" with sc
 fn rows_in_both_formats(case: Case) -> List<Text> {
   options = "--brief {case.brief} --before {case.before} --after {case.after} "
     + "--turns {case.turns} --slice {case.slice}"
+    + case.fold().map(name => " --fold {name}").join("")
   as_table = run_command(options, input: case.text("\n"))
   as_json = run_command("{options} --format json", input: case.text("\n"))
   expect as_table.exit_code == 0 and as_json.exit_code == 0

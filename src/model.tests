@@ -101,6 +101,7 @@ pub type Model {
   after: Int,
   turns: Int,
   slice: Int,
+  fold: List<Text>,
 }
 
 pub fn Model.new(
@@ -110,8 +111,9 @@ pub fn Model.new(
   after: Int,
   turns: Int,
   slice: Int,
+  fold: [Text],
 ) -> Model {
-  Model { lines, state: replay(lines), brief, before, after, turns, slice }
+  Model { lines, state: replay(lines), brief, before, after, turns, slice, fold }
 }
 
 fn Model.ticks(self, span: Span) -> Int {
@@ -140,6 +142,17 @@ fn Model.can_hide(self, from: Int, to: Int) -> Bool {
   not @touches_window(from, to) and not @crosses_edge(from, to)
 }
 
+// Says whether it's a named call, or is entered after one's `enter` and before that one's end.
+fn Model.is_in_named_call(self, call: Span) -> Bool {
+  @state.calls.any(named => {
+    @fold.has(named.name)
+      and named.cut != "start"
+      and @lines[named.from].word == "enter"
+      and named.track == call.track
+      and named.from <= call.from < named.to
+  })
+}
+
 fn Model.place(self, span: Span) -> Text {
   "{span.track} {@lines[span.from].at} {@lines[span.to].at} {@ticks(span)}"
 }
@@ -151,7 +164,8 @@ fn Model.tree(self) -> List<Node> {
   calls = @state.calls
   var nodes = List.filled(calls.size, Node {})
   for i, call in calls {
-    if call.cut != "-" or @ticks(call) >= @brief or not @can_hide(call.from, call.to) {
+    is_too_long = @ticks(call) >= @brief and not @is_in_named_call(call)
+    if call.cut != "-" or is_too_long or not @can_hide(call.from, call.to) {
       nodes[i].is_kept = true
     }
 
