@@ -47,6 +47,20 @@ awk 'BEGIN { for (t = 0; t < 500000; t++) { print t, "enter f"; print t, "exit g
 timeout 60 "$PROGRAM" stray > thinned
 [ "$(grep -c '^call' thinned)" = 1000000 ]
 
+# Half a million calls nest inside a named one. This would take minutes if each of them searched
+# the stack for it.
+awk 'BEGIN {
+  print t++, "enter poll"
+  for (i = 0; i < 500000; i++) print t++, "enter f"
+  for (i = 0; i < 500000; i++) print t++, "exit f"
+  print t, "exit poll"
+}' > deep
+timeout 60 "$PROGRAM" deep --brief 0 --fold poll > thinned
+[ "$(grep -E '^(call|summary)' thinned | tr '\t' ' ')" = \
+  "summary unknown 0 1000001 1000001 1000001 1 500000 - poll" ]
+timeout 60 "$PROGRAM" deep --brief 0 --fold absent > thinned
+[ "$(grep -c '^call' thinned)" = 500001 ]
+
 # Short-lived tasks come and go, and the tracer keeps losing events.
 awk 'BEGIN { for (t = 0; t < 200000; t++) { print t, "switch worker" t; print t, "lost" } }' > lossy
 timeout 60 "$PROGRAM" lossy > thinned

@@ -53,6 +53,8 @@ check "one endless window" "enter f,switch b,miss a,switch a,exit f"
 check "gaps and stray exits" "lost,exit f,enter f,exit g,irq x,irq x,iret y"
 check "one endless run of turns" "switch b,enter f,exit f,switch a" "--turns 10"
 check "many slices" "switch b,enter f,exit f,switch a" "--turns 10 --slice 11"
+check "one endless named call" "enter f,enter g,exit g,exit f" "--brief 0 --fold main"
+check "a named call that's kept" "enter f,exit f,exit g" "--brief 0 --fold main --slice 11"
 
 # Each of $1 tasks calls the same 2,000 functions, and never has more than one call open.
 shared_library() {
