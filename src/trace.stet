@@ -26,7 +26,14 @@ pub table Problem | message: Str {
   bad_count       | "expected nothing after lost, or a count from 1 to 9223372036854775807"
 }
 
-pub type Names { positions: Map<List<u8>, Name> = Map(), texts: List<Text> = [] }
+pub type Names {
+  positions: Map<List<u8>, Name> = Map(),
+  texts: List<Text> = [],
+
+  // What `--fold` names. Giving these positions in advance would renumber the JSON's tracks.
+  fold: Set<List<u8>>,
+  is_in_fold: List<Bool> = [],
+}
 
 pub fn Names.text(self, name: Name) -> Str { @texts[name] }
 
@@ -40,20 +47,17 @@ fn Names.intern(edit self, bytes: [u8]) -> Name {
   name = @texts.size
   @positions[bytes] = name
   @texts.push(text)
+  @is_in_fold.push(@fold.has(bytes))
   name
 }
 
 fn is_control(c: Char) -> Bool { Int(c) is 0..=0x1f | 0x7f..=0x9f }
 
-pub type Parser {
-  pub readonly names: Names = Names {},
-  latest: Ticks = 0,
+pub type Parser { pub readonly names: Names, latest: Ticks = 0 }
 
-  // The functions that `--fold` names. Adding them to `names` would renumber the JSON's tracks.
-  fold: Set<List<u8>>,
+pub fn Parser.new(fold: [List<u8>] = []) -> Parser {
+  Parser { names: Names { fold: Set.of(fold) } }
 }
-
-pub fn Parser.new(fold: [List<u8>] = []) -> Parser { Parser { fold: Set.of(fold) } }
 
 // Returns none for a blank line or a comment.
 pub fn Parser.parse(edit self, line: [u8]) -> Event? {
@@ -66,7 +70,10 @@ pub fn Parser.parse(edit self, line: [u8]) -> Event? {
 
   (word, rest) = first_word(after_tick)
   action: Action = match word {
-    "enter" => :enter(@names.intern(rest), @fold.has(rest))
+    "enter" => {
+      function = @names.intern(rest)
+      :enter(function, @names.is_in_fold[function])
+    }
     "exit" => :exit(@names.intern(rest))
     "switch" => :switch(@names.intern(rest))
     "irq" => :irq(@names.intern(rest))
