@@ -6,7 +6,7 @@ pub spec data Period { start: Int, end: Int }
 
 pub spec fn Period.touches(self, start: Int, end: Int) -> Bool { start <= @end and @start <= end }
 
-pub spec data OpenCall { callee: Callee, start: Int }
+pub spec data OpenCall { callee: Callee, start: Int, is_named: Bool }
 
 pub spec data EndedCall {
   callee: Callee,
@@ -15,6 +15,7 @@ pub spec data EndedCall {
   ticks: Int,  // how long its track had the processor in between
   depth: Int,  // how many open calls were around it
   cut: Cut?,
+  is_routine: Bool,  // `--fold` names it, or a call that was around it
 }
 
 pub spec data Activity {
@@ -39,8 +40,8 @@ pub spec fn Activity.is_in(self, callee: Callee) -> Bool {
   any call in @open { call.callee == callee }
 }
 
-pub spec fn Activity.enter(self, callee: Callee, at: Int) -> Activity {
-  Activity { ..self, open: @open + [OpenCall { callee, start: at }] }
+pub spec fn Activity.enter(self, callee: Callee, at: Int, is_named: Bool) -> Activity {
+  Activity { ..self, open: @open + [OpenCall { callee, start: at, is_named }] }
 }
 
 pub spec fn Activity.end_innermost(self, at: Int, cut: Cut?) -> Activity {
@@ -53,6 +54,7 @@ pub spec fn Activity.end_innermost(self, at: Int, cut: Cut?) -> Activity {
     ticks: ticks_since(@ran, innermost.start),
     depth,
     cut,
+    is_routine: any around in @open { around.is_named },
   }
 
   Activity { ..self, open: @open[..depth], ended: @ended + [call] }
@@ -66,7 +68,7 @@ pub spec fn Activity.cut_off(self, at: Int) -> Activity {
 }
 
 pub spec fn Activity.exit_unentered(self, callee: Callee, start: Int, at: Int) -> Activity {
-  @enter(callee, start).end_innermost(at, :start)
+  @enter(callee, start, is_named: false).end_innermost(at, :start)
 }
 
 // `since` is the start of the trace, or the end of the last gap.

@@ -75,6 +75,7 @@ pub fn Judge.finish(take self, limits: ProofOnly<Limits>, edit out: List<Row>) {
     if limits.is_edge(edge) { @avoids(:edge(edge)) }
   }
 
+  proved require @avoids(:slow(limits.brief))
   claim (old out).is_prefix_of(out)
     and rules.all_hold(@events(), limits, @written + out[old out.size..])
 
@@ -92,4 +93,5 @@ pub fn Judge.finish(take self, limits: ProofOnly<Limits>, edit out: List<Row>) {
   proof rules.edges_keep_calls(events, limits, written)
   prove rules.turns_are_counted(events, written)
   prove rules.gaps_are_marked(events, written)
+  prove rules.slow_calls_are_kept(events, limits, written)
 }

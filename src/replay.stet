@@ -44,7 +44,7 @@ pub spec fn step(past: Activity, id: TrackId, cpu: Processor, event: Event) -> A
 // What an event adds, apart from the running time before it.
 pub spec fn act(past: Activity, id: TrackId, cpu: Processor, event: Event) -> Activity {
   match event.action {
-    :enter(name, _) if id == cpu.running() => past.enter(:function(name), cpu.now)
+    :enter(name, is_named) if id == cpu.running() => past.enter(:function(name), cpu.now, is_named)
     :exit(name) if id == cpu.running() => past.exit(:function(name), cpu.since, cpu.now)
     :switch(_) if id == :unknown => past.cut_off(cpu.now)
     :irq(name) => after_irq(past, id, cpu, :interrupt(name))
@@ -56,7 +56,7 @@ pub spec fn act(past: Activity, id: TrackId, cpu: Processor, event: Event) -> Ac
 
 pub spec fn after_irq(past: Activity, id: TrackId, cpu: Processor, irq: TrackId) -> Activity {
   left = if cpu.is_within(id, irq) { past.cut_off(cpu.now) } else { past }
-  if id == irq { left.enter(:handler, cpu.now) } else { left }
+  if id == irq { left.enter(:handler, cpu.now, is_named: false) } else { left }
 }
 
 pub spec fn after_iret(past: Activity, id: TrackId, cpu: Processor, irq: TrackId) -> Activity {

@@ -14,6 +14,7 @@ pub spec fn all_hold(events: [Event], limits: Limits, written: [Row]) -> Bool {
     and gaps_are_marked(events, written)
     and turns_are_counted(events, written)
     and edges_are_kept(events, limits, written)
+    and slow_calls_are_kept(events, limits, written)
 }
 
 // Rule 1.
@@ -203,6 +204,23 @@ pub spec fn edges_are_kept(events: [Event], limits: Limits, written: [Row]) -> B
   every edge: Int {
     if limits.is_edge(edge) {
       keeps_calls_at(:edge(edge), events, written) and has_nothing_folded_at(:edge(edge), written)
+    }
+  }
+}
+
+// Rule 11.
+pub spec fn slow_calls_are_kept(events: [Event], limits: Limits, written: [Row]) -> Bool {
+  every id: TrackId {
+    if id != :cpu {
+      shows_slow_calls(on_track(written, id), unthinned(events, id).ended, limits.brief)
+    }
+  }
+}
+
+pub spec fn shows_slow_calls(track_rows: [Row], calls: [EndedCall], ticks: Int) -> Bool {
+  every call in calls {
+    if call.ticks >= ticks and not call.is_routine {
+      any row in track_rows { is_row_of(row, call) }
     }
   }
 }

@@ -25,6 +25,7 @@ pub fn Run.of_call(
   call: ProofOnly<EndedCall>,
 ) -> Run {
   proved require call == EndedCall {
+    ..call,
     callee,
     start,
     end,

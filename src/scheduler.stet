@@ -362,7 +362,7 @@ inline fn Scheduler.enter(
   claim @has_ticks_of(old self)
   claim puts_out(old self, self, old out, out)
   claim @differs_only_on(old self, id)
-  claim @activity_of(id) == (old self).activity_of(id).enter(callee, @now)
+  claim @activity_of(id) == (old self).activity_of(id).enter(callee, @now, is_named)
   claim every barrier: Barrier {
     if policy.covers(barrier) and (old self).avoids(barrier) { @avoids(barrier) }
   }

@@ -19,6 +19,7 @@ pub type Thinner {
   claim every edge: Int {
     if @policy.limits.is_edge(edge) { @judge.avoids(:edge(edge)) }
   }
+  claim @judge.avoids(:slow(@policy.limits.brief))
 
   // Whatever has been judged is too early for the window of any miss that's still to come.
   claim if @reached is some(time) {

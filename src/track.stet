@@ -56,6 +56,9 @@ pub type Track {
   claim @open.size == @activity.open.size and every i, frame in @open {
     frame.callee == @activity.open[i].callee and frame.start == @activity.open[i].start
   }
+  claim every i, frame in @open {
+    frame.is_routine == any call in @activity.open[..i + 1] { call.is_named }
+  }
   claim every callee: Callee {
     (@open_counts.get(callee) else 0) == @open.count(frame => frame.callee == callee)
   }
@@ -145,10 +148,11 @@ pub type Track {
     }
   }
 
-// Says that a barrier blocks no summary, whether it's written or waiting.
+// Says that no summary has anything that a barrier keeps, whether it's written or waiting.
 spec fn Track.has_folded_outside(self, barrier: Barrier) -> Bool {
   rules.fold_nothing_at(@written, barrier)
     and every run in @runs { not barrier.blocks(run.start, run.end) }
+    and if barrier is :slow(ticks) { rules.shows_slow_calls(@written, @activity.ended, ticks) }
 }
 
 // Says too that no run would reach across a window if an open call joined it.
@@ -218,7 +222,7 @@ pub fn Track.run_until(edit self, time: Ticks) {
 
 pub fn Track.enter(edit self, callee: Callee, is_named: Bool, policy: Policy, edit out: List<Row>) {
   claim puts_out(old self, self, old out, out)
-  claim @activity == (old @activity).enter(callee, @now)
+  claim @activity == (old @activity).enter(callee, @now, is_named)
   claim every barrier: Barrier {
     if policy.covers(barrier) and (old self).avoids(barrier) { @avoids(barrier) }
   }
@@ -232,7 +236,7 @@ fn Track.push_frame(edit self, callee: Callee, is_named: Bool) {
   is_routine = is_named or (@open.last() is some(caller) and caller.is_routine)
   @open.push(Frame { callee, start: @now, ticks_at_start: @ticks, caller_own: @own, is_routine })
   @open_counts.increment(callee)
-  @activity = proof_only(@activity.enter(callee, @now))
+  @activity = proof_only(@activity.enter(callee, @now, is_named))
   @own = 0
 }
 
@@ -371,6 +375,10 @@ fn Track.begins_slice(self, policy: Policy) -> Bool {
 spec fn Track.can_fold_at(self, barrier: Barrier) -> Bool {
   frame = @open.last() else return false
   if barrier is :window(window) { return window.start <= window.end < frame.start }
+  if barrier is :slow(ticks) {
+    return frame.is_routine or @ticks - frame.ticks_at_start < ticks
+  }
+
   not barrier.blocks(frame.start, @now) and every run in @runs {
     run.depth != @open.size - 1 or not barrier.blocks(run.start, @now)
   }
