@@ -30,12 +30,20 @@ The first of those prints this table, separated by tabs:
 
 | Option | Default | Meaning |
 |-|-|-|
-| `--brief TICKS` | 100 | Fold calls that run for fewer ticks than this. 0 folds nothing. |
+| `--brief TICKS` | 100 | Fold calls that run for fewer ticks than this. With 0, no call is brief. |
+| `--fold NAME` | | Fold this function's calls, and every call inside them, however long they run. Give it once for each function. |
 | `--before TICKS` | 10000 | Fold nothing, in any task, for this long before a missed deadline. |
 | `--after TICKS` | 1000 | Fold nothing for this long after one. |
 | `--turns TICKS` | 0 | Fold turns that run for fewer ticks than this. 0 folds none. |
 | `--slice TICKS` | 0 | Every multiple of this is an *edge*, and nothing is folded across one, so the rows show the load over time. A span may begin or end on an edge. 0 makes no edges. |
 | `--format NAME` | `tsv` | `json` writes Chrome's Trace Event Format, with a tick as a microsecond. |
+
+`--fold` takes a function's whole name, with the same case, as in `--fold 'log line'`. Write
+`--fold=NAME` if the name begins with a dash. It matches that function in any task or interrupt, but
+never a task or an interrupt itself. Those calls, and the calls inside them on the same track, then
+count as brief. So like any brief call, one keeps its row if it's cut, holds a call that's cut,
+touches the window around a missed deadline or crosses an edge. Any other caller is still judged by
+its whole running time.
 
 It holds only the last `--before` ticks of events, the open calls, the names and the line that it's
 reading, so a trace can be of any length. Ten million events (245 MB) took about a second and under
@@ -92,6 +100,8 @@ come out to be printed:
   including `unknown`.
 - So has every call that touches the window around a missed deadline, or crosses an edge. No
   `summary` or `turns` row does either.
+- Every call that runs for at least `--brief` ticks has a `call` row, unless `--fold` names it or a
+  call that it's inside. Matching the names is only tested.
 - Every call is in just one row. A `call` has its function, start, end, `ticks` and `cut`. A
   `summary` covers its calls, none of which is cut, and has their exact `count`, `nested` and
   `ticks`.
@@ -108,16 +118,17 @@ as right as those are.
 
 Only tested, mostly against a plain model on generated traces:
 - Reading the options and the lines, handing each event to the buffer, and printing the rows.
-- That brief calls and turns do get folded and the others don't, and how many go in each run. A tool
-  that folded nothing would keep all the rules above.
+- That brief calls and turns do get folded, as do named calls and those inside them, and how many go
+  in each run. A tool that folded nothing would keep all the rules above.
+- That a turn that isn't brief is never folded.
 - A summary's name and exact ends, each `own` taken by itself, and the `miss` rows.
 - Each `turn`, `turns` and `share` row taken by itself: its exact ends, and which turns it counts.
 - The order of the shares, and where a run is written among other tracks' rows.
-- That `--turns` changes no row of any other track.
+- That `--turns` changes no row of any other track, and `--fold` no `total` or `cpu` row.
 - That the JSON has the table's rows, in the same order. It hasn't been tried in a viewer, and one
   that reads numbers as floats will misplace spans whose ticks are above 2^53.
-- That memory doesn't grow with the trace's length, however long a run is, or as the buffer is
-  emptied. test/memory.sh needs GNU time, and is skipped without it.
+- That memory doesn't grow with the trace's length, however long a run or a named call is, or as the
+  buffer is emptied. test/memory.sh needs GNU time, and is skipped without it.
 - That no kind of event is slowed by how many came before it (test/growth.sh), and that empty
   slices cost no time (test/large.sh).
 
