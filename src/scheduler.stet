@@ -516,6 +516,10 @@ fn Scheduler.mark_stray_return(edit self, id: TrackId, edit out: List<Row>) {
   claim @activity_of(id) == (old self).activity_of(id).exit_unentered(:handler, @now, @now)
 
   @track(id).mark_stray_exit(:handler, edit out)
+
+  // These shorten the search for the claim about `out`.
+  prove every other: TrackId { other == id or @rows_of(other) == (old self).rows_of(other) }
+  prove rows.puts_out((old self).rows_of(id), @rows_of(id), old out, out)
 }
 
 // Says that some of the innermost interrupts have been cut off, and that nothing else has happened.

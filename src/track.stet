@@ -262,6 +262,9 @@ pub fn Track.exit(edit self, callee: Callee, policy: Policy, edit out: List<Row>
     while @open[@open.size - 1].callee != callee {
       invariant @activity.unwind(callee, @now) == (old @activity).unwind(callee, @now)
 
+      // This shortens the search.
+      prove @activity.unwind(callee, @now)
+        == @activity.end_innermost(@now, :end).unwind(callee, @now)
       @write_call(:end, edit out)
     }
 
