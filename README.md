@@ -90,16 +90,18 @@ window around a missed deadline or crosses an edge. A run of turns keeps its `tu
 folding it would take fewer.
 
 ## What's proved, and what's tested
-Proved, for any events and options, from the events that go into the rolling buffer to the rows that
-come out to be printed:
-- The buffer hands on every event, once and in order, and every row that's made comes out.
-- Each task's and interrupt's rows add up to exactly the ticks for which it ran, and end with a
-  `total` that says so.
+The proofs cover the work between reading the events and printing the rows. For any events and
+options:
+- Every event is used once and in order, and no row is dropped.
+- Each task's and interrupt's `own` column adds up to exactly the ticks for which it ran, and its
+  last row is a `total` with those ticks.
 - Spans nest on every track: two are either apart, or one is a call that holds the other.
 - A call that's open when a deadline is missed has a row of its own, on whichever track it is,
   including `unknown`.
-- So has every call that touches the window around a missed deadline, or crosses an edge. No
-  `summary` or `turns` row does either.
+- So has every call that crosses a `--slice` edge, or touches a missed deadline's window, which runs
+  from `--before` ticks before it to `--after` ticks after it.
+- No `summary` or `turns` row crosses an edge or touches a window. That each turn there keeps its
+  own row is only tested.
 - Every call that runs for at least `--brief` ticks has a `call` row, unless `--fold` names it or a
   call that it's inside. Matching the names is only tested.
 - Every call is in just one row. A `call` has its function, start, end, `ticks` and `cut`. A
@@ -112,15 +114,18 @@ come out to be printed:
 
 All of that is about what the events show. A call that a gap divides counts as two, each of them
 cut, and so does one that begins on `unknown` and ends after a switch. If an `irq` or an `iret` is
-missing, time can go to the wrong track (NOTES.md). src/rules.stet states the rules. Who ran, and
-which calls a trace has, is defined by src/replay.stet and src/activity.stet, so the proofs are only
-as right as those are.
+missing, time can go to the wrong track (NOTES.md). If a call that `--fold` names has no `exit`, the
+later calls on its track count as inside it until it's cut off, so even slow ones are folded.
+
+src/rules.stet states the rules. src/replay.stet and src/activity.stet define who ran and which
+calls a trace has, so the proofs are only as right as those files are.
 
 Only tested, mostly against a plain model on generated traces:
-- Reading the options and the lines, handing each event to the buffer, and printing the rows.
+- Reading the options and the lines, handing them to the proved code, and printing the rows.
 - That brief calls and turns do get folded, as do named calls and those inside them, and how many go
   in each run. A tool that folded nothing would keep all the rules above.
-- That a turn that isn't brief is never folded.
+- That a turn is never folded if it isn't brief, is `unknown`'s, or is ended by a gap or the end of
+  the trace.
 - A summary's name and exact ends, each `own` taken by itself, and the `miss` rows.
 - Each `turn`, `turns` and `share` row taken by itself: its exact ends, and which turns it counts.
 - The order of the shares, and where a run is written among other tracks' rows.
@@ -128,7 +133,8 @@ Only tested, mostly against a plain model on generated traces:
 - That the JSON has the table's rows, in the same order. It hasn't been tried in a viewer, and one
   that reads numbers as floats will misplace spans whose ticks are above 2^53.
 - That memory doesn't grow with the trace's length, however long a run or a named call is, or as the
-  buffer is emptied. test/memory.sh needs GNU time, and is skipped without it.
+  buffer is emptied. It does grow with each new name, and while the clock is stuck. test/memory.sh
+  needs GNU time, and is skipped without it.
 - That no kind of event is slowed by how many came before it (test/growth.sh), and that empty
   slices cost no time (test/large.sh).
 
