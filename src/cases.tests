@@ -60,7 +60,18 @@ pub fn Case.lines(self) -> List<Line> {
   lines
 }
 
+// The same events by a clock that moves in steps, so that many spans tie.
+pub fn Case.coarse_lines(self) -> List<Line> {
+  step = 2 + Int(@seed % 15)
+  @lines().map(line => Line { ..line, at: line.at / step * step })
+}
+
 pub fn Case.fold(self) -> List<Text> { List.filled_by(@named, i => "{i + 1}") }
+
+pub fn Case.options(self) -> Text {
+  "--brief {@brief} --before {@before} --after {@after} --turns {@turns} --slice {@slice}"
+    + @fold().map(name => " --fold {name}").join("")
+}
 
 pub fn Case.model(self) -> Model {
   Model(@lines(), @brief, @before, @after, @turns, @slice, @fold())

@@ -1,8 +1,9 @@
 // These tests run the real main on a simulated machine.
 import json
 import server/scenarios { CommandResult, run_command, start_command }
-import ./cases { Case, fixed_cases }
-import ./viewer { rows_from_json }
+import ./cases { Case, fixed_cases, text_of }
+import ./model { in_json_order }
+import ./viewer { expect_right_callees, rows_from_json }
 
 fn with_tool(scene: fn()) {
   scenarios.run(main, autostart: false, files: [("in", "0 switch a\n5 enter f\n9 exit f\n")], scene)
@@ -293,23 +294,31 @@ test "in JSON, a cut call comes before a tied call inside it" with scenarios {
   })
 }
 
-// Runs a case in both formats, and returns the rows that they agree on, with spaces for tabs.
-fn rows_in_both_formats(case: Case) -> List<Text> {
-  options = "--brief {case.brief} --before {case.before} --after {case.after} "
-    + "--turns {case.turns} --slice {case.slice}"
-    + case.fold().map(name => " --fold {name}").join("")
-  as_table = run_command(options, input: case.text("\n"))
-  as_json = run_command("{options} --format json", input: case.text("\n"))
-  expect as_table.exit_code == 0 and as_json.exit_code == 0
-
-  printed: List<Text> = as_table.stdout.lines()[1..].map(line => line.replace("\t", " "))
-  expect rows_from_json(as_json.stdout) == printed
+// Runs a trace in both formats, checks that they agree, and returns the table's rows.
+fn rows_in_both_formats(options: Str, lines: Str) -> List<Text> {
+  printed = table_rows(options, lines)
+  expect json_rows(options, lines) == in_json_order(printed)
   printed
 }
 
 test "the table and the JSON both have the model's rows" (case: Case) with scenarios {
   expected = case.model().rows()
-  with_tool(() => { expect rows_in_both_formats(case).sorted() == expected })
+  with_tool(() => {
+    expect rows_in_both_formats(case.options(), case.text(",")).sorted() == expected
+  })
+}
+
+test "with a coarse clock, the JSON moves just the tied spans" (case: Case) with scenarios {
+  with_tool(() => {
+    _ = rows_in_both_formats(case.options(), text_of(case.coarse_lines(), ","))
+  })
+}
+
+test "with a coarse clock, a viewer finds each call's own callees" (case: Case) with scenarios {
+  input = text_of(case.coarse_lines(), "\n")
+  with_tool(() => {
+    expect_right_callees(run_command("--format json {case.options()}", input: input).stdout)
+  })
 }
 
 test "the table and the JSON agree on every form of row" with scenarios {
@@ -334,7 +343,7 @@ test "the table and the JSON agree on every form of row" with scenarios {
   ]
 
   with_tool(() => {
-    printed = fixed_cases().flat_map(case => rows_in_both_formats(case))
+    printed = fixed_cases().flat_map(case => rows_in_both_formats(case.options(), case.text(",")))
     for (start, end) in forms {
       expect printed.any(row => row.starts_with(start) and row.ends_with(end))
     }

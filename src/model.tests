@@ -308,3 +308,18 @@ pub fn Model.rows(self) -> List<Text> {
 
   rows.sorted()
 }
+
+// Takes the table's rows in order. Those spans of one track that have the same start and end, and
+// some length, take one another's places in reverse.
+pub fn in_json_order(rows: [Text]) -> List<Text> {
+  spans: List<Text?> = rows.map(row => {
+    [kind, track, start, end, ..] = row.split(' ').list() else panic("a row has ten columns")
+    if kind == "share" or start == end { none } else { "{track} {start} {end}" }
+  })
+
+  List.filled_by(rows.size, place => {
+    if spans[place] is none { return rows[place] }
+    tied = List.filled_by(rows.size, i => i).filter(i => spans[i] == spans[place])
+    rows[tied[tied.count(other => other > place)]]
+  })
+}

@@ -71,8 +71,7 @@ fn Event.row(self, track: Str) -> Text {
 }
 
 fn Event.place(self) -> Text {
-  start = @ts else panic("a row has a time")
-  if @cat == "total" { "- -" } else { "{start} {start + (@dur else 0)}" }
+  if @cat == "total" { "- -" } else { "{@start()} {@end()}" }
 }
 
 fn Event.share_rows(self, track: Str) -> List<Text> {
@@ -102,3 +101,25 @@ fn Event.lost_count(self) -> Text {
     else => panic("a gap's title says what was lost")
   }
 }
+
+// Nests the spans as a reader does that settles ties by their order. If that finds the true
+// callers, then each call's ticks are its own and those of the spans directly inside it.
+pub fn expect_right_callees(text: Str) {
+  spans = json.decode_strict<Document>(text).events
+    .filter(event => event.cat is "call" | "summary" and event.dur != 0)
+    .sorted_by(span => (span.start(), -span.end()))
+  var unexplained = spans.map(span => span.ticks() - (span.args.own else span.ticks()))
+  for i, span in spans {
+    caller =
+      spans[..i].find_last_where(outer => outer.tid == span.tid and span.end() <= outer.end())
+    if caller is some(at) { unexplained[at] -= span.ticks() }
+  }
+
+  expect unexplained.all(ticks => ticks == 0)
+}
+
+fn Event.start(self) -> Int { @ts else panic("a row has a time") }
+
+fn Event.end(self) -> Int { @start() + (@dur else 0) }
+
+fn Event.ticks(self) -> Int { @args.ticks else panic("a call or a summary has ticks") }
