@@ -20,6 +20,7 @@
 9. `--fold` changes no `total` row, and no row of the `cpu` track.
 10. Memory doesn't grow with the number of calls inside a call that `--fold` names.
 11. A call that isn't brief is never folded, unless `--fold` names it or a call that it's inside.
+12. In JSON, a call comes before any span inside it that has the same start and end and some length.
 
 They hold whatever the options.
 

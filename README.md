@@ -49,7 +49,7 @@ It holds only the last `--before` ticks of events, the open calls, the names and
 reading, so a trace can be of any length. Ten million events (245 MB) took about a second and under
 15 MB, or about 300 MB when `--before` covered them all. Each task or interrupt takes under 1 KB
 more. The buffer has no limit in events, so a stuck clock makes it hold the whole trace, at about 30
-bytes an event.
+bytes an event. For JSON it may also hold one tick's rows, at about 80 bytes each, in case they tie.
 
 It exits with 1 for a damaged line, 2 for a wrong option or input that can't be read, and 3 if
 output was lost, or 141 if that's because a pipe was closed. The output is then incomplete. To get
@@ -88,6 +88,10 @@ a gap, the running task is `unknown` until the next switch.
 A turn is never folded if it's `unknown`'s, is ended by a gap or the end of the trace, touches the
 window around a missed deadline or crosses an edge. A run of turns keeps its `turn` rows unless
 folding it would take fewer.
+
+The JSON has the table's rows in the same order, except for *tied* spans: those of one track that
+have the same start and end, and some length. They take one another's places in reverse, so the
+outermost comes first.
 
 ## What's proved, and what's tested
 The proofs cover the work between reading the events and printing the rows. For any events and
@@ -130,8 +134,9 @@ Only tested, mostly against a plain model on generated traces:
 - Each `turn`, `turns` and `share` row taken by itself: its exact ends, and which turns it counts.
 - The order of the shares, and where a run is written among other tracks' rows.
 - That `--turns` changes no row of any other track, and `--fold` no `total` or `cpu` row.
-- That the JSON has the table's rows, in the same order. It hasn't been tried in a viewer, and one
-  that reads numbers as floats will misplace spans whose ticks are above 2^53.
+- That the JSON has the table's rows, with tied spans outermost first and the rest in the same
+  order. It hasn't been tried in a viewer, and one that reads numbers as floats will misplace spans
+  whose ticks are above 2^53.
 - That memory doesn't grow with the trace's length, however long a run or a named call is, or as the
   buffer is emptied. It does grow with each new name, and while the clock is stuck. test/memory.sh
   needs GNU time, and is skipped without it.

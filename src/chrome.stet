@@ -70,7 +70,7 @@ fn add_event(edit text: Text, phase: Str, track: TrackId, name: Str, rest: Str) 
   text.add("\"name\":{json.quote(name)},{rest}}")
 }
 
-fn thread_id(track: TrackId) -> Int {
+pub fn thread_id(track: TrackId) -> Int {
   match track {
     :cpu => 1
     :unknown => 2

@@ -1,8 +1,8 @@
-import ./output { Format }
 import ./policy { Limits }
 import ./rows { Row }
 import ./thinner { Thinner }
 import ./trace
+import ./tsv
 
 // Thins a trace whose lines are separated by commas. Returns its rows, with spaces for tabs.
 pub fn thin(
@@ -24,7 +24,10 @@ pub fn thin(
 
   while thinner.release(none, edit out) {}
   thinner.finish(edit out)
-  Format.tsv.text(out, parser.names).lines().map(line => line.replace("\t", " "))
+
+  var text = ""
+  for row in out { tsv.add_row(edit text, row, parser.names) }
+  text.lines().map(line => line.replace("\t", " "))
 }
 
 // The same, without the turns and totals.

@@ -2,7 +2,7 @@
 import cli
 import io
 import system
-import ./output { Format }
+import ./output { Format, Printer }
 import ./policy { Limits }
 import ./rows { Row }
 import ./thinner { Thinner }
@@ -42,7 +42,7 @@ fn thin(options: Options, print: fn([u8]) fails Failure) {
   Options { brief, before, after, turns, slice, .. } = options
   var thinner = Thinner(Limits { brief, before, after, turns, slice })
   var parser = trace.Parser(options.fold.map(name => system.raw_name_bytes(name)))
-  var ready = List<Row>(), number = 0
+  var printer = Printer(options.format), ready = List<Row>(), number = 0
   input = io.reader_or_stdin(options.file?.path()) catch e { fail Failure.read_failed(e) }
   print(options.format.header)
 
@@ -50,29 +50,23 @@ fn thin(options: Options, print: fn([u8]) fails Failure) {
     number += 1
     parsed = parser.parse(line) catch problem { fail Failure.bad_line(number, problem) }
     event = parsed else return
-    while thinner.release(event.at, edit ready) {
-      print_rows(edit ready, options.format, parser.names, print)
-    }
+    while thinner.release(event.at, edit ready) { printer.add(edit ready, parser.names, print) }
 
     thinner.add(event)
-  }) catch io.Error(e) {
-    fail Failure.read_failed(e)
+  }) catch e {
+    printer.flush(parser.names, print)
+    fail match e {
+      io.Error(reason) => Failure.read_failed(reason)
+      Failure(failure) => failure
+    }
   }
 
-  while thinner.release(none, edit ready) {
-    print_rows(edit ready, options.format, parser.names, print)
-  }
+  while thinner.release(none, edit ready) { printer.add(edit ready, parser.names, print) }
 
   thinner.finish(edit ready)
-  print_rows(edit ready, options.format, parser.names, print)
+  printer.add(edit ready, parser.names, print)
+  printer.flush(parser.names, print)
   print(options.format.footer)
-}
-
-// Prints the rows, and leaves the list empty.
-fn print_rows(edit ready: List<Row>, format: Format, names: Names, print: fn([u8]) fails Failure) {
-  if ready.is_empty() { return }
-  print(format.text(ready, names))
-  ready.clear()
 }
 
 fn run(options: Options) {

@@ -294,6 +294,18 @@ test "in JSON, a cut call comes before a tied call inside it" with scenarios {
   })
 }
 
+test "the JSON has the rows that were put out before a damaged line" with scenarios {
+  input = "0 switch a\n10 enter outer\n10 enter inner\n500 exit inner\n500 exit outer\n"
+    + "501 enter f\ndamaged\n"
+  with_tool(() => {
+    result = run_command("--format json --before 0", input: input)
+    expect result.exit_code == 1
+    expect result.stdout.lines() is [_, _, first, second]
+      and first.contains(`"outer"`)
+      and second.contains(`"inner"`)
+  })
+}
+
 // Runs a trace in both formats, checks that they agree, and returns the table's rows.
 fn rows_in_both_formats(options: Str, lines: Str) -> List<Text> {
   printed = table_rows(options, lines)

@@ -1,6 +1,7 @@
 // The formats that a thinned trace can be written in.
 import ./chrome
 import ./rows { Row }
+import ./ties { Ties }
 import ./trace { Names }
 import ./tsv
 
@@ -9,14 +10,43 @@ pub table Format | header: Str   | footer: Str {
   json           | chrome.header | chrome.footer
 }
 
-pub fn Format.text(self, rows: [Row], names: Names) -> Text {
-  var text = ""
+// Prints the thinner's rows in the order that a format has them.
+pub type Printer {
+  format: Format,
+  ties: Ties = Ties(),
+  text: Text = "",  // reused for each row
+}
+
+pub fn Printer.new(format: Format) -> Printer { Printer { format } }
+
+// Takes the rows, and leaves the list empty. Some may be held until a later call, or `flush`.
+pub inline fn Printer.add<E>(
+  edit self,
+  edit rows: List<Row>,
+  names: Names,
+  print: fn([u8]) fails E,
+) {
+  if rows.is_empty() { return }
   for row in rows {
-    match self {
-      :tsv => tsv.add_row(edit text, row, names)
-      :json => chrome.add_row(edit text, row, names)
+    match @format {
+      :tsv => @format.print_row(row, names, edit @text, print)
+      :json => @ties.add(row, settled => @format.print_row(settled, names, edit @text, print))
     }
   }
 
-  text
+  rows.clear()
+}
+
+pub fn Printer.flush<E>(edit self, names: Names, print: fn([u8]) fails E) {
+  @ties.flush(row => @format.print_row(row, names, edit @text, print))
+}
+
+fn Format.print_row<E>(self, row: Row, names: Names, edit text: Text, print: fn([u8]) fails E) {
+  text.clear()
+  match self {
+    :tsv => tsv.add_row(edit text, row, names)
+    :json => chrome.add_row(edit text, row, names)
+  }
+
+  print(text)
 }

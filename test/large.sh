@@ -61,6 +61,16 @@ timeout 60 "$PROGRAM" deep --brief 0 --fold poll > thinned
 timeout 60 "$PROGRAM" deep --brief 0 --fold absent > thinned
 [ "$(grep -c '^call' thinned)" = 500001 ]
 
+# Half a million calls of two tasks all tie, with turns between them. Each is named for its depth.
+awk 'BEGIN {
+  for (i = 0; i < 500000; i++) { print 0, "switch t" i % 2; print 0, "enter", int(i / 2) }
+  for (i = 499999; i >= 0; i--) { print 9, "switch t" i % 2; print 9, "exit", int(i / 2) }
+}' > tied
+timeout 60 "$PROGRAM" tied --brief 0 --format json > thinned
+awk -F '"' '
+  $16 == "call" { if ($12 != int(calls / 2)) exit 1; calls++ }
+  END { if (calls != 500000) exit 1 }' thinned
+
 # Short-lived tasks come and go, and the tracer keeps losing events.
 awk 'BEGIN { for (t = 0; t < 200000; t++) { print t, "switch worker" t; print t, "lost" } }' > lossy
 timeout 60 "$PROGRAM" lossy > thinned

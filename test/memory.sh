@@ -56,6 +56,20 @@ check "many slices" "switch b,enter f,exit f,switch a" "--turns 10 --slice 11"
 check "one endless named call" "enter f,enter g,exit g,exit f" "--brief 0 --fold main"
 check "a named call that's kept" "enter f,exit f,exit g" "--brief 0 --fold main --slice 11"
 
+# A call ends that its caller could tie with, but its task never runs again. Then $1 pairs do tie.
+ties() {
+  awk -v rounds="$1" 'BEGIN {
+    print "0 switch a\n0 enter main\n0 enter f\n1 exit f\n1 switch b"
+    for (t = 1; t <= rounds; t++) {
+      print t, "enter f"; print t, "enter g"; print t + 1, "exit g"; print t + 1, "exit f"
+    }
+  }'
+}
+
+short_kb=$(ties $few_rounds | peak_kb --brief 0 --format json)
+long_kb=$(ties $many_rounds | peak_kb --brief 0 --format json)
+expect_no_growth "tied spans" "$short_kb" "$long_kb"
+
 # Each of $1 tasks calls the same 2,000 functions, and never has more than one call open.
 shared_library() {
   awk -v tasks="$1" 'BEGIN {
