@@ -44,3 +44,19 @@ if [ -w /dev/full ]; then
   expect_exit 3 sh -c '"$PROGRAM" misses > /dev/full'
   expect_text err 'the output is incomplete'
 fi
+
+# Thins the file `live`, and runs the command in $1 once the first rows have come out. The rest are
+# too many for the pipe, so the file is still being read.
+thin_during() {
+  awk 'BEGIN { for (t = 100000; t < 300000; t++) print t, "switch a" }' > live
+  touch -t 200001010000 live
+  { "$PROGRAM" live && echo 0 > code || echo $? > code; } |
+    { read -r _; read -r _; eval "$1"; cat; }
+  return "$(cat code)"
+}
+
+for change in "echo 300000 miss a >> live" "tr a b < live > other; cat other 1<> live"; do
+  expect_exit 2 thin_during "$change"
+  expect_text err live
+  if grep total out; then exit 1; fi
+done
