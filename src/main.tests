@@ -1,6 +1,7 @@
 // These tests run the real main on a simulated machine.
 import json
-import server/scenarios { CommandResult, run_command, start_command }
+import sim
+import server/scenarios { CommandResult, run_command, start_command, write_file }
 import ./cases { Case, fixed_cases, text_of }
 import ./model { in_json_order }
 import ./viewer { expect_right_callees, rows_from_json }
@@ -54,6 +55,39 @@ test "a reader that goes away ends the tool with 141" with scenarios {
     process = start_command("in")
     process.close_output()
     expect process.wait_for_exit(1m) == 141
+  })
+}
+
+// Whenever the change comes, the tool either thins one whole version of the file, or says so.
+test "a file that changes never gives a mixed or partial answer" with scenarios {
+  comment = "#".repeat(5000)  // With this, the file takes more than one read.
+  original = "10 switch a\n{comment}\n20 switch a\n"
+  changed: Text = each(
+    original + "30 miss a\n",
+    original.replace(" a", " b"),
+    original.replace("0 ", "  "),  // A mixture with this one has a tick out of order.
+    "10 switch b\n",
+    "",
+  )
+
+  operation = each(1..=16)
+  with_tool(() => {
+    answers = [original, changed].map(text => run_command("", input: text))
+    write_file("live", original)
+    (result, change) = sim.pause_at_file_operation(
+      operation,
+      1m,
+      () => run_command("live"),
+      _ => write_file("live", changed),
+    )
+
+    if operation == 16 { expect change is none }  // So no operation was left out.
+    if change is none {
+      expect result == answers[0]
+    } else if result != answers[1] {
+      expect result.exit_code == 2 and not result.stdout.contains("total")
+      expect result.stderr.contains("\"live\"") and result.stderr.contains("changed")
+    }
   })
 }
 
