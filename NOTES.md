@@ -54,3 +54,6 @@ They hold whatever the options.
   begins a new one. So one of no length on an edge joins the run before it, if that run is from the
   slice that ends there.
 - A window includes both its ends, and no summary reaches across one.
+- If FILE has changed and a line is damaged, it's the change that's reported.
+- Only the file that was opened is checked for changes. If it's renamed, removed or replaced by
+  another under its name, it's still thinned whole.

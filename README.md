@@ -55,6 +55,9 @@ It exits with 1 for a damaged line, 2 for a wrong option or input that can't be 
 output was lost, or 141 if that's because a pipe was closed. The output is then incomplete. To get
 past a damaged line, replace it with `TICK lost`.
 
+It also exits with 2 if the file's size or modification time changes while it's read, and the output
+then has no `total` rows.
+
 ## The input
 Each line is one event on one processor. Ticks go from 0 to 2^63 - 1, and never backward. A name is
 the rest of its line, and may have spaces. Blank lines and those that begin with `#` are skipped.

@@ -2,6 +2,7 @@
 import cli
 import io
 import system
+import ./input { Input }
 import ./output { Format, Printer }
 import ./policy { Limits }
 import ./rows { Row }
@@ -43,7 +44,7 @@ fn thin(options: Options, print: fn([u8]) fails Failure) {
   var thinner = Thinner(Limits { brief, before, after, turns, slice })
   var parser = trace.Parser(options.fold.map(name => system.raw_name_bytes(name)))
   var printer = Printer(options.format), ready = List<Row>(), number = 0
-  input = io.reader_or_stdin(options.file?.path()) catch e { fail Failure.read_failed(e) }
+  input = Input.open(options.file?.path()) catch e { fail Failure.read_failed(e) }
   print(options.format.header)
 
   input.each_line(line => {

@@ -1,0 +1,25 @@
+// Reads a trace's lines from FILE, or else from standard input.
+import io
+
+pub type Input { file: io.File? }
+
+pub fn Input.open(path: Path?) -> Input { Input { file: path.map(named => io.open(named)) } }
+
+// Fails with `changed` if FILE is a regular file, and changes meanwhile.
+pub fn Input.each_line<E>(self, handle: fn([u8]) fails E) {
+  file = @file else return io.stdin().each_line(handle)
+  before = file.stat()
+  file.reader().each_line(handle) catch e {
+    // A change can look like a damaged line, which is all that `File.fail_if_changed` would report.
+    fail_if_changed(file, before)
+    fail e
+  }
+
+  fail_if_changed(file, before)
+}
+
+fn fail_if_changed(file: io.File, before: io.Stat) {
+  if before.kind != :file { return }
+  now = file.stat()
+  if now.size != before.size or now.modified != before.modified { fail file.error(:changed) }
+}
