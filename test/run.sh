@@ -60,3 +60,13 @@ for change in "echo 300000 miss a >> live" "tr a b < live > other; cat other 1<>
   expect_text err live
   if grep total out; then exit 1; fi
 done
+
+cp in trace
+expect_exit 2 sh -c '"$PROGRAM" trace >> trace'
+expect_text err '"trace": it is also standard output'
+cmp in trace
+
+# Here the shell has already emptied it.
+expect_exit 2 sh -c '"$PROGRAM" trace > trace'
+expect_text err '"trace": it is also standard output'
+[ ! -s trace ]
