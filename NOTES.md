@@ -1,6 +1,9 @@
 # Notes
 
 ## Open questions
+- Should rule 13 cover a command line that's wrong, or asks for help? Such a one yields no FILE, so
+  `thin-trace t --help >> t` adds the help to `t`. To check its arguments, the tool would need wider
+  limits than package.stet gives it.
 - Should `--fold` give way to a missed deadline and to an edge? Its ticket says that every call of
   the function is folded, and mentions neither. Rules 3, 4 and 8 forbid that for a call that touches
   a window or crosses an edge, so such a call keeps its row.
@@ -21,6 +24,7 @@
 10. Memory doesn't grow with the number of calls inside a call that `--fold` names.
 11. A call that isn't brief is never folded, unless `--fold` names it or a call that it's inside.
 12. In JSON, a call comes before any span inside it that has the same start and end and some length.
+13. It never changes the FILE that it's given.
 
 They hold whatever the options.
 
@@ -57,3 +61,6 @@ They hold whatever the options.
 - If FILE has changed and a line is damaged, it's the change that's reported.
 - Only the file that was opened is checked for changes. If it's renamed, removed or replaced by
   another under its name, it's still thinned whole.
+- If standard error is FILE, no message is printed, and only the exit code says what went wrong.
+- The streams are found as /dev/stdout and /dev/stderr. Where those can't be looked at, the run goes
+  ahead unchecked.

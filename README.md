@@ -56,7 +56,10 @@ output was lost, or 141 if that's because a pipe was closed. The output is then 
 past a damaged line, replace it with `TICK lost`.
 
 It also exits with 2 if the file's size or modification time changes while it's read, and the output
-then has no `total` rows.
+then has no `total` rows. And it writes nothing, and exits with 2, if standard output is that same
+file, even by a link, though after `> FILE` the shell has already emptied it. Both checks cover only
+a regular file that's named as FILE, and not standard input or a named pipe. So `thin-trace < t >> t`
+still ruins `t`.
 
 ## The input
 Each line is one event on one processor. Ticks go from 0 to 2^63 - 1, and never backward. A name is

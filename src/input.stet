@@ -1,4 +1,4 @@
-// Reads a trace's lines from FILE, or else from standard input.
+// Reads a trace's lines from FILE or standard input, and notices when FILE isn't safe to use.
 import io
 
 pub type Input { file: io.File? }
@@ -22,4 +22,10 @@ fn fail_if_changed(file: io.File, before: io.Stat) {
   if before.kind != :file { return }
   now = file.stat()
   if now.size != before.size or now.modified != before.modified { fail file.error(:changed) }
+}
+
+// Says whether this is a regular file that a stream, such as /dev/stdout, is known to go to.
+// Opening the file reports any fault in it, and a stream that can't be looked at still works.
+pub fn goes_to(stream: Path, file: Path) -> Bool {
+  (io.stat(file)?.kind == :file and io.is_same_file(stream, file)) catch _ { false }
 }

@@ -2,7 +2,7 @@
 import cli
 import io
 import system
-import ./input { Input }
+import ./input { Input, goes_to }
 import ./output { Format, Printer }
 import ./policy { Limits }
 import ./rows { Row }
@@ -36,6 +36,7 @@ Options is cli.Cli {
 
 type Failure =
   | bad_line(number: Int, problem: trace.Problem)
+  | input_is_output(Path)
   | read_failed(io.Error)
   | write_failed(io.Error)
 
@@ -71,6 +72,10 @@ fn thin(options: Options, print: fn([u8]) fails Failure) {
 }
 
 fn run(options: Options) {
+  if options.file?.path() is some(file) and goes_to("/dev/stdout", file) {
+    fail Failure.input_is_output(file)
+  }
+
   io.with_stdout(add => {
     thin(options, bytes => add(bytes) catch e { fail Failure.write_failed(e) })
   }) catch io.Error(e) {
@@ -78,19 +83,21 @@ fn run(options: Options) {
   }
 }
 
-fn report(exit_code: u8, message: Str) -> u8 {
+fn report(failure: Failure, options: Options) -> u8 {
+  (exit_code, message): (u8, Text) = match failure {
+    :bad_line(number, problem) => (1, "line {number}: {problem.message}")
+    :input_is_output(file) => (2, "\"{file}\": the input and standard output are the same file")
+    :read_failed(e) => (2, "{e}")
+    :write_failed(e) => (3, "the output is incomplete: {e}")
+  }
+
+  // With `t >> t 2>&1`, even the message would damage the trace.
+  if options.file?.path() is some(file) and goes_to("/dev/stderr", file) { return exit_code }
   io.report(exit_code, "thin-trace: {system.unquoted_line(message)}")
 }
 
 fn main() -> u8 {
   options = cli.read<Options>("thin-trace") catch e { return cli.report(e) }
-  run(options) catch failure {
-    return match failure {
-      :bad_line(number, problem) => report(1, "line {number}: {problem.message}")
-      :read_failed(e) => report(2, "{e}")
-      :write_failed(e) => report(3, "the output is incomplete: {e}")
-    }
-  }
-
+  run(options) catch failure { return report(failure, options) }
   0
 }

@@ -63,10 +63,18 @@ done
 
 cp in trace
 expect_exit 2 sh -c '"$PROGRAM" trace >> trace'
-expect_text err '"trace": it is also standard output'
+expect_text err '"trace": the input and standard output are the same file'
 cmp in trace
 
 # Here the shell has already emptied it.
 expect_exit 2 sh -c '"$PROGRAM" trace > trace'
-expect_text err '"trace": it is also standard output'
+expect_text err '"trace": the input and standard output are the same file'
 [ ! -s trace ]
+
+# Only a regular file is checked. A named pipe's modification time changes as it's written.
+expect_exit 0 sh -c '"$PROGRAM" /dev/null > /dev/null'
+mkfifo pipe
+{ echo 0 switch a; sleep 1; echo 5 miss a; } > pipe &
+expect_exit 0 "$PROGRAM" pipe
+expect_text out miss
+wait

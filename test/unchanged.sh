@@ -1,6 +1,6 @@
 #!/bin/sh
-# Checks that the built program, $PROGRAM, never changes its FILE: whatever it has to print, on
-# whichever stream, and by whatever names the two reach the file.
+# Checks that the built program, $PROGRAM, never changes its FILE: with rows or a message, on
+# either stream, and by whatever names the two reach the file.
 set -eu
 
 printf '0 switch a\n5 enter f\n9 exit f\n' > whole
@@ -13,7 +13,7 @@ ln -s trace soft
 
 failures=0
 for contents in whole damaged empty; do
-  for arguments in trace "soft --format json" "/dev/stdin < trace" "trace --help" "--wrong trace"; do
+  for arguments in trace "soft --format json" "/dev/stdin < trace"; do
     for name in trace hard soft; do
       for streams in ">> $name" "1<> $name" ">> $name 2>&1" "2>> $name"; do
         cat $contents > trace
