@@ -84,6 +84,30 @@ short_kb=$(shared_library 10 | peak_kb)
 long_kb=$(shared_library 500 | peak_kb)
 expect_no_growth "many tasks that share a library" "$short_kb" "$long_kb"
 
+# Each of $1 tasks goes $2 calls deep, and returns from them all. With $3, it's one function.
+workers() {
+  awk -v tasks="$1" -v depth="$2" -v name="${3-}" 'BEGIN {
+    for (task = 0; task < tasks; task++) {
+      print ++t, "switch w" task
+      for (d = 1; d <= depth; d++) print ++t, "enter", name ? name : d
+      for (d = depth; d; d--) print ++t, "exit", name ? name : d
+    }
+  }'
+}
+
+# Compares the peak for one task, in $3, with that for $2 of them, in $4.
+expect_1_kb_each() {
+  expect_no_growth "$1, beyond 1 KB a task" $(($3 + $2)) "$4"
+}
+
+for shape in "50000 20" "50000 40" "1000 2000 f"; do
+  for format in tsv json; do
+    short_kb=$(workers 1 ${shape#* } | peak_kb --format $format)
+    long_kb=$(workers $shape | peak_kb --format $format)
+    expect_1_kb_each "workers $shape, as $format" "${shape%% *}" "$short_kb" "$long_kb"
+  done
+done
+
 # With this, every event waits in the buffer until the trace ends.
 whole_trace="--before 100000000"
 
