@@ -108,6 +108,35 @@ for shape in "50000 20" "50000 40" "1000 2000 f"; do
   done
 done
 
+# Each of $1 tracks begins with the event in $2, and calls main. It goes to a depth that's drawn, with
+# a brief call at each level, and comes back out by the means in $3. Then they all do it again.
+divers() {
+  awk -v tracks="$1" -v begin="$2" -v means="$3" 'BEGIN {
+    srand(1)
+    for (round = 0; round < 2; round++) for (track = 0; track < tracks; track++) {
+      print ++t, begin, track
+      print ++t, "enter main"
+      depth = 1 + int(rand() * 400)
+      for (d = 1; d <= depth; d++) { print ++t, "enter", d; print t, "enter f"; print t, "exit f" }
+      if (means == "resumed") { print ++t, "switch other"; print ++t, "switch", track }
+      if (means == "jump") print ++t, "exit 1"
+      else if (means == "gap") print ++t, "lost"
+      else if (means != "abandoned") for (d = depth; d; d--) print ++t, "exit", d
+      if (begin == "irq") print ++t, "iret", track
+    }
+  }'
+}
+
+for shape in "switch exits" "switch resumed" "switch jump" "switch gap" "irq exits" "irq abandoned"; do
+  divers 1 $shape > short
+  divers 1000 $shape > long
+  for options in "" "--brief 0" "--fold main --format json"; do
+    short_kb=$(peak_kb short $options)
+    long_kb=$(peak_kb long $options)
+    expect_1_kb_each "divers $shape, with '$options'" 1000 "$short_kb" "$long_kb"
+  done
+done
+
 # With this, every event waits in the buffer until the trace ends.
 whole_trace="--before 100000000"
 
