@@ -48,8 +48,9 @@ its whole running time.
 It holds only the last `--before` ticks of events, the open calls, the names and the line that it's
 reading, so a trace can be of any length. Ten million events (245 MB) took about a second and under
 15 MB, or about 300 MB when `--before` covered them all. Each task or interrupt takes under 1 KB
-more. The buffer has no limit in events, so a stuck clock makes it hold the whole trace, at about 30
-bytes an event. For JSON it may also hold one tick's rows, at about 80 bytes each, in case they tie.
+more, however deep its calls once went. The buffer has no limit in events, so a stuck clock makes it
+hold the whole trace, at about 30 bytes an event. For JSON, it may also hold one tick's rows until
+their order is known, at about 80 bytes each.
 
 It exits with 1 for a damaged line, 2 for a wrong option or input that can't be read, and 3 if
 output was lost, or 141 if that's because a pipe was closed. The output is then incomplete. To get
@@ -144,8 +145,8 @@ Only tested, mostly against a plain model on generated traces:
   order. It hasn't been tried in a viewer, and one that reads numbers as floats will misplace spans
   whose ticks are above 2^53.
 - That memory doesn't grow with the trace's length, however long a run or a named call is, or as the
-  buffer is emptied. It does grow with each new name, and while the clock is stuck. test/memory.sh
-  needs GNU time, and is skipped without it.
+  buffer is emptied, and that a task keeps none for calls that have ended. It does grow with each
+  new name, and while the clock is stuck. test/memory.sh needs GNU time, and is skipped without it.
 - That no kind of event is slowed by how many came before it (test/growth.sh), and that empty
   slices cost no time (test/large.sh).
 

@@ -8,6 +8,9 @@ import ./rules
 import ./trace { Event, Name, Ticks }
 import ./track { Frame, Track, has_row }
 
+// Tracks that are in use have to grow again after a trim, so it mustn't come more often than this.
+const min_events_between_trims = 10_000
+
 pub type Scheduler {
   now: Ticks,
   since: Ticks,  // the start of the trace, or the end of the last gap
@@ -19,6 +22,8 @@ pub type Scheduler {
   // that it ends, and a track catches up when it's next used.
   stretch: Int = 1,
   in_use: List<TrackId> = [],
+
+  events_until_trim: Int = min_events_between_trims,
 
   // Every event so far.
   pub readonly applied: ProofOnly<List<Event>> = proof_only([]),
@@ -193,6 +198,19 @@ pub fn Scheduler.apply(edit self, event: Event, policy: Policy, edit out: List<R
   if event.action is not :lost(_) { @run_until(event.at) }
   prove puts_out(old self, self, old out, out)
   @act(event, policy, edit out)
+
+  @events_until_trim -= 1
+  if @events_until_trim == 0 { @trim() }
+}
+
+// Frees the room that the tracks have kept for calls that have ended. That visits every track and
+// may move every open call, so the next trim waits for as many more events.
+fn Scheduler.trim(edit self) {
+  @events_until_trim = min_events_between_trims
+  for _, edit track in @tracks {
+    track.trim()
+    @events_until_trim += 1 + track.depth()
+  }
 }
 
 // Does what an event says, once any running time before it has been counted.

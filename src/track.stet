@@ -203,6 +203,17 @@ pub fn Track.begin_stretch(edit self, stretch: Int, since: Ticks, gaps: ProofOnl
   @gaps = gaps
 }
 
+pub fn Track.depth(self) -> Size { @open.size }
+
+// Frees all the memory that its open calls and waiting runs don't need.
+pub fn Track.trim(edit self) {
+  claim identical(self, old self)
+
+  @open.shrink_to_fit()
+  @runs.shrink_to_fit()
+  @open_counts.shrink_to_fit()
+}
+
 // Passes time in which something else has the processor.
 pub fn Track.wait_until(edit self, time: Ticks) {
   require time >= @now
