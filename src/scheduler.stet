@@ -194,18 +194,22 @@ pub fn Scheduler.apply(edit self, event: Event, policy: Policy, edit out: List<R
     @tracks.get(:task(task)) is some(track) and track.is_all_late()
   }
 
+  @events_until_trim -= 1
+  if @events_until_trim == 0 { @trim() }
+
   @applied = proof_only(@applied + [event])
   if event.action is not :lost(_) { @run_until(event.at) }
   prove puts_out(old self, self, old out, out)
   @act(event, policy, edit out)
-
-  @events_until_trim -= 1
-  if @events_until_trim == 0 { @trim() }
 }
 
 // Frees the room that the tracks have kept for calls that have ended. That visits every track and
 // may move every open call, so the next trim waits for as many more events.
 fn Scheduler.trim(edit self) {
+  claim @has_ticks_of(old self)
+  claim every id: TrackId { @rows_of(id) == (old self).rows_of(id) }
+  claim every id: TrackId { @activity_of(id) == (old self).activity_of(id) }
+
   @events_until_trim = min_events_between_trims
   for _, edit track in @tracks {
     track.trim()

@@ -207,8 +207,6 @@ pub fn Track.depth(self) -> Size { @open.size }
 
 // Frees all the memory that its open calls and waiting runs don't need.
 pub fn Track.trim(edit self) {
-  claim identical(self, old self)
-
   @open.shrink_to_fit()
   @runs.shrink_to_fit()
   @open_counts.shrink_to_fit()
