@@ -92,6 +92,10 @@ a gap, the running task is `unknown` until the next switch.
 | `gap` | Lost events, and their `count` if it's known. Every open call is cut off at a gap. |
 | `total` | A track's running time. `own` is the part outside any call, so the track's `own` column adds up to it. |
 
+The table has no quoting: a name is printed as it is, even if it has a `"`, and never has a tab or a
+line break. So turn quoting off in whatever reads it, as with `quoting=csv.QUOTE_NONE` in Python.
+Otherwise a name such as `"x` can swallow the rows after it.
+
 A turn is never folded if it's `unknown`'s, is ended by a gap or the end of the trace, touches the
 window around a missed deadline or crosses an edge. A run of turns keeps its `turn` rows unless
 folding it would take fewer.

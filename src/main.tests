@@ -240,6 +240,17 @@ fn table_rows(options: Str, lines: Str) -> List<Text> {
   result.stdout.lines()[1..].map(line => line.replace("\t", " "))
 }
 
+test "the table has no quoting" with scenarios {
+  with_tool(() => {
+    expect table_rows("", `0 switch a, 10 enter "x, 500 exit "x, 600 miss a`) == [
+      `call task:a 10 500 490 490 1 - - "x`,
+      "miss task:a 600 600 - - - - - -",
+      "turn cpu 0 600 600 - - - - task:a",
+      "total task:a - - 600 110 - - - -",
+    ]
+  })
+}
+
 test "of two tied calls, the JSON has the caller first, and the table the callee" with scenarios {
   lines = "0 switch a, 10 enter outer, 10 enter inner, 500 exit inner, 500 exit outer"
   outer = "call task:a 10 500 490 0 1 - - outer"
