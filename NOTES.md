@@ -4,9 +4,8 @@
 - Should rule 13 cover a command line that's wrong, or asks for help? Such a one yields no FILE, so
   `thin-trace t --help >> t` adds the help to `t`. To check its arguments, the tool would need wider
   limits than package.stet gives it.
-- Should `--fold` give way to a missed deadline and to an edge? Its ticket says that every call of
-  the function is folded, and mentions neither. Rules 3, 4 and 8 forbid that for a call that touches
-  a window or crosses an edge, so such a call keeps its row.
+- Do the rows that wait for a tie count as part of the buffer, in rule 10? They're taken to. Rule 12
+  makes JSON hold up to one tick's rows, which only amounts to much while the clock is stuck.
 
 ## Rules that must always hold
 1. Each task's total running ticks are the same before and after thinning.
@@ -21,7 +20,8 @@
 8. No `summary` or `turns` row crosses an edge, reaches into a gap or touches the window around a
    missed deadline.
 9. `--fold` changes no `total` row, and no row of the `cpu` track.
-10. Memory doesn't grow with the number of calls inside a call that `--fold` names.
+10. Memory doesn't grow with the number of calls inside a call that `--fold` names. That leaves out
+    the buffer and the names.
 11. A call that isn't brief is never folded, unless `--fold` names it or a call that it's inside.
 12. In JSON, a call comes before any span inside it that has the same start and end and some length.
 13. It never changes the FILE that it's given.

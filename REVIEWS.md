@@ -100,3 +100,7 @@ Each was seen, and none breaks a written rule. The numbers go on from the list a
 10. **Should README.md say that the table has no quoting?** With a function named `"x`, Python's `csv`
     reader takes all the later rows, misses and totals too, as part of that name, unless its quoting
     is turned off.
+
+## Since those reviews
+The bug in memory use is fixed, and so are 6, 7 and 9. NOTES.md now answers 4, and README.md 10. The
+owner settled 1, 2, 3, 5 and 8 as they were.
