@@ -60,6 +60,10 @@ pub inline fn Judge.apply(edit self, event: Event, policy: Policy, edit out: Lis
 
   claim @is_before(event.at + 1)
 
+  // This shortens the search for the claim about gaps.
+  prove gaps_in(@events() + [event])
+    == gaps_in(@events()) + replay.gap_before(event, @scheduler?.processor().now else event.at)
+
   spec first_new = out.size
   if @scheduler is none { @scheduler = Scheduler(event.at) }
   if edit @scheduler is some(started) { started.apply(event, policy, edit out) }
