@@ -59,8 +59,8 @@ past a damaged line, replace it with `TICK lost`.
 It also exits with 2 if the file's size or modification time changes while it's read, and the output
 then has no `total` rows. And it writes nothing, and exits with 2, if standard output is that same
 file, even by a link, though after `> FILE` the shell has already emptied it. Both checks cover only
-a regular file that's named as FILE, and not standard input or a named pipe. So `thin-trace < t >> t`
-still ruins `t`.
+a regular file that's named as FILE, and not standard input or a named pipe. So
+`thin-trace < t >> t` still ruins `t`.
 
 ## The input
 Each line is one event on one processor. Ticks go from 0 to 2^63 - 1, and never backward. A name is
@@ -137,6 +137,8 @@ calls a trace has, so the proofs are only as right as those files are.
 
 Only tested, mostly against a plain model on generated traces:
 - Reading the options and the lines, handing them to the proved code, and printing the rows.
+- That a FILE that changes is refused, and that no row or message goes into FILE
+  (test/unchanged.sh). The help, or the message about a wrong option, still can.
 - That brief calls and turns do get folded, as do named calls and those inside them, and how many go
   in each run. A tool that folded nothing would keep all the rules above.
 - That a turn is never folded if it isn't brief, is `unknown`'s, or is ended by a gap or the end of

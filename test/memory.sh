@@ -108,8 +108,8 @@ for shape in "50000 20" "50000 40" "1000 2000 f"; do
   done
 done
 
-# Each of $1 tracks begins with the event in $2, and calls main. It goes to a depth that's drawn, with
-# a brief call at each level, and comes back out by the means in $3. Then they all do it again.
+# Each of $1 tracks begins with the event in $2, and calls main. It goes to a depth that's drawn,
+# with a brief call at each level, and comes back out by the means in $3. Then they all do it again.
 divers() {
   awk -v tracks="$1" -v begin="$2" -v means="$3" 'BEGIN {
     srand(1)
@@ -127,7 +127,8 @@ divers() {
   }'
 }
 
-for shape in "switch exits" "switch resumed" "switch jump" "switch gap" "irq exits" "irq abandoned"; do
+for shape in "switch exits" "switch resumed" "switch jump" "switch gap" "irq exits" "irq abandoned"
+do
   divers 1 $shape > short
   divers 1000 $shape > long
   for options in "" "--brief 0" "--fold main --format json"; do
