@@ -1,32 +1,25 @@
 # Notes
 
-## Open questions
-- Should rule 13 cover a command line that's wrong, or asks for help? Such a one yields no FILE, so
-  `thin-trace t --help >> t` adds the help to `t`. To check its arguments, the tool would need wider
-  limits than package.stet gives it.
-- Do the rows that wait for a tie count as part of the buffer, in rule 10? They're taken to. Rule 12
-  makes JSON hold up to one tick's rows, which only amounts to much while the clock is stuck.
-
 ## Rules that must always hold
+They hold whatever the options.
+
 1. Each task's total running ticks are the same before and after thinning.
 2. Output spans always nest properly.
 3. A call still open when its task misses a deadline is never folded away, however short it is.
-4. Nothing that happened just before or just after a missed deadline is folded.
+4. No call or turn is folded if it touches the window around a missed deadline or crosses an edge,
+   and no `summary` or `turns` row does either of those.
 5. A summary has the exact count and running time of its calls, without the time that they spent
    interrupted or switched out.
-6. Lost events leave a marked gap, and no span reaches across it.
+6. Lost events leave a marked gap, and no span reaches into it or across it.
 7. Every turn is counted just once: each task's `turn` and `share` rows add up to its total running
    ticks, and to the number of turns that it had.
-8. No `summary` or `turns` row crosses an edge, reaches into a gap or touches the window around a
-   missed deadline.
+8. A call that isn't brief is never folded, unless `--fold` names it or a call that it's inside.
 9. `--fold` changes no `total` row, and no row of the `cpu` track.
 10. Memory doesn't grow with the number of calls inside a call that `--fold` names. That leaves out
-    the buffer and the names.
-11. A call that isn't brief is never folded, unless `--fold` names it or a call that it's inside.
-12. In JSON, a call comes before any span inside it that has the same start and end and some length.
-13. It never changes the FILE that it's given.
-
-They hold whatever the options.
+    the names and the buffer. The rows that wait for a tie count as part of the buffer.
+11. In JSON, a call comes before any span inside it that has the same start and end and some length.
+12. It never changes the FILE that it's given. That doesn't cover a command line that's wrong or
+    asks for help, so `thin-trace t --help >> t` adds the help to `t`.
 
 ## Other rules
 - A call or a turn is brief by its running time, so one that was blocked or interrupted for a long
@@ -44,20 +37,18 @@ They hold whatever the options.
 - An interrupt never nests in itself. If it comes again before its `iret`, or an outer one returns
   first, it's cut off there. An `iret` with no `irq` is cut at the start, and has no length.
 - A call that's cut is never folded, since its length isn't known. Nor is any caller of a kept call.
-- A call that `--fold` names, or one inside it on the same track, is folded just as a brief call is,
-  however long it runs. If the named call has to be kept, those inside it are still folded.
+- If a call that `--fold` names has to be kept, those inside it are still folded.
 - A named call that's cut off ends there, so nothing after a gap is inside it. Nor is anything
   inside one whose `enter` the trace doesn't show.
 - A folded call with no folded neighbor is a summary of one.
 - Every switch begins a turn, even one to the task that's already running.
 - A run of turns is written where the row of the turn after it is, or would have been, and ahead of
   that row. Apart from that, rows of different tracks come in no particular order.
-- `--turns` changes no row of any other track.
 - Shares with equal ticks come in the order of their tasks' first turns in the run.
 - Runs grow in order of time, and a call, interrupt or turn that would make its run cross an edge
   begins a new one. So one of no length on an edge joins the run before it, if that run is from the
   slice that ends there.
-- A window includes both its ends, and no summary reaches across one.
+- A window includes both its ends.
 - If FILE has changed and a line is damaged, it's the change that's reported.
 - Only the file that was opened is checked for changes. If it's renamed, removed or replaced by
   another under its name, it's still thinned whole.

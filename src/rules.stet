@@ -1,4 +1,5 @@
-// The rules of NOTES.md, as statements about all of a trace's events and all the rows put out.
+// Rules 1 to 8 of NOTES.md, as statements about all of a trace's events and all the rows put out.
+// `Thinner.finish` claims them. Rules 9 to 12 aren't here, and are only tested.
 import ./activity { EndedCall, Period, running_ticks }
 import ./policy { Barrier, Limits }
 import ./replay { gaps_in, unthinned }
@@ -10,10 +11,10 @@ pub spec fn all_hold(events: [Event], limits: Limits, written: [Row]) -> Bool {
     and spans_nest(written)
     and late_calls_are_kept(events, written)
     and windows_are_kept(events, limits, written)
+    and edges_are_kept(events, limits, written)
     and calls_are_counted(events, written)
     and gaps_are_marked(events, written)
     and turns_are_counted(events, written)
-    and edges_are_kept(events, limits, written)
     and slow_calls_are_kept(events, limits, written)
 }
 
@@ -62,12 +63,21 @@ spec fn shows_calls_at(barrier: Barrier, track_rows: [Row], calls: [EndedCall]) 
   }
 }
 
-// Rule 4.
+// Rule 4, for windows.
 pub spec fn windows_are_kept(events: [Event], limits: Limits, written: [Row]) -> Bool {
   every event in events {
     if event.action is :miss(_) {
       window = Barrier.window(limits.window(event.at))
       keeps_calls_at(window, events, written) and has_nothing_folded_at(window, written)
+    }
+  }
+}
+
+// Rule 4, for edges.
+pub spec fn edges_are_kept(events: [Event], limits: Limits, written: [Row]) -> Bool {
+  every edge: Int {
+    if limits.is_edge(edge) {
+      keeps_calls_at(:edge(edge), events, written) and has_nothing_folded_at(:edge(edge), written)
     }
   }
 }
@@ -199,16 +209,7 @@ pub spec fn share_count(shares: [Share], id: TrackId) -> Int {
   shares.sum(share => if share.task == id { share.count } else { 0 })
 }
 
-// Rule 8. What it says of windows and gaps is in rules 4 and 6.
-pub spec fn edges_are_kept(events: [Event], limits: Limits, written: [Row]) -> Bool {
-  every edge: Int {
-    if limits.is_edge(edge) {
-      keeps_calls_at(:edge(edge), events, written) and has_nothing_folded_at(:edge(edge), written)
-    }
-  }
-}
-
-// Rule 11.
+// Rule 8.
 pub spec fn slow_calls_are_kept(events: [Event], limits: Limits, written: [Row]) -> Bool {
   every id: TrackId {
     if id != :cpu {

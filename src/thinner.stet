@@ -85,7 +85,7 @@ pub fn Thinner.add(edit self, event: Event) {
   @waiting.push_back(event)
 }
 
-// Ends the trace. The claim is that the rules in NOTES.md hold of all the events and all the rows.
+// Ends the trace. The claim is that rules 1 to 8 of NOTES.md hold of all the events and rows.
 pub fn Thinner.finish(take self, edit out: List<Row>) {
   proved require @waiting.is_empty()
   claim (old out).is_prefix_of(out)
