@@ -1,6 +1,7 @@
 // Generates traces, and options to thin them with.
 import random
 import ./model { Line, Model }
+import ./settings { Settings }
 
 pub type Few = Int where 0 <= it <= 12
 pub type Length = Int where 0 <= it <= 150
@@ -66,16 +67,12 @@ pub fn Case.coarse_lines(self) -> List<Line> {
   @lines().map(line => Line { ..line, at: line.at / step * step })
 }
 
-pub fn Case.fold(self) -> List<Text> { List.filled_by(@named, i => "{i + 1}") }
-
-pub fn Case.options(self) -> Text {
-  "--brief {@brief} --before {@before} --after {@after} --turns {@turns} --slice {@slice}"
-    + @fold().map(name => " --fold {name}").join("")
+pub fn Case.settings(self) -> Settings {
+  Case { brief, before, after, turns, slice, named, .. } = self
+  Settings { brief, before, after, turns, slice, fold: List.filled_by(named, i => "{i + 1}") }
 }
 
-pub fn Case.model(self) -> Model {
-  Model(@lines(), @brief, @before, @after, @turns, @slice, @fold())
-}
+pub fn Case.model(self) -> Model { Model(@lines(), @settings()) }
 
 // Has a test try the case with `turns`, `slice` and `named` each on and off.
 pub fn Case.with_each_option(self) -> Case {

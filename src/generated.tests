@@ -2,10 +2,9 @@
 import ./cases { Case, fixed_cases, text_of }
 import ./helpers { thin }
 import ./model { Line, Model }
+import ./settings { Settings }
 
-fn Case.thinned(self) -> List<Text> {
-  thin(@text(","), @brief, @before, @after, @turns, @slice, @fold())
-}
+fn Case.thinned(self) -> List<Text> { thin(@text(","), @settings()) }
 
 // A row of the output, with 0 for a dash.
 data Printed {
@@ -47,10 +46,8 @@ test "the rows are the model's when the ticks are huge" (drawn: Case) {
   longest = (case.lines().last()?.at else 0) + case.brief + case.before + case.after
   scale = Int.max_value() / (max(longest, max(case.turns, case.slice)) + 1)
   lines = case.lines().map(line => Line { ..line, at: line.at * scale })
-  (brief, before, after) = (case.brief * scale, case.before * scale, case.after * scale)
-  (turns, slice) = (case.turns * scale, case.slice * scale)
-  expect thin(text_of(lines, ","), brief, before, after, turns, slice, case.fold()).sorted()
-    == Model(lines, brief, before, after, turns, slice, case.fold()).rows()
+  settings = case.settings().scaled(scale)
+  expect thin(text_of(lines, ","), settings).sorted() == Model(lines, settings).rows()
 }
 
 test "thinning changes no track's ticks, and loses no call" (case: Case) {
@@ -84,9 +81,8 @@ test "naming functions changes no total, and no row of the cpu track" (case: Cas
 // Interrupts can't be named, so they're left out.
 test "naming every function writes the same rows, in order, as if all were brief" (case: Case) {
   lines = text_of(case.lines().filter(line => line.word is not "irq" | "iret"), ",")
-  Case { brief, before, after, turns, slice, .. } = case
-  expect thin(lines, brief, before, after, turns, slice, Case { ..case, named: 3 }.fold())
-    == thin(lines, Int.max_value(), before, after, turns, slice)
+  expect thin(lines, Case { ..case, named: 3 }.settings())
+    == thin(lines, Settings { ..case.settings(), brief: Int.max_value(), fold: [] })
 }
 
 test "a task's turns and shares add up to its ticks and its switches" (case: Case) {

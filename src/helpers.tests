@@ -1,19 +1,13 @@
 import ./policy { Limits }
 import ./rows { Row }
+import ./settings { Settings }
 import ./thinner { Thinner }
 import ./trace
 import ./tsv
 
 // Thins a trace whose lines are separated by commas. Returns its rows, with spaces for tabs.
-pub fn thin(
-  lines: Str,
-  brief: Int = 0,
-  before: Int = 0,
-  after: Int = 0,
-  turns: Int = 0,
-  slice: Int = 0,
-  fold: [Text] = [],
-) -> List<Text> {
+pub fn thin(lines: Str, settings: Settings = Settings {}) -> List<Text> {
+  Settings { brief, before, after, turns, slice, fold } = settings
   var thinner = Thinner(Limits { brief, before, after, turns, slice })
   var parser = trace.Parser(fold.map(name => copy name.bytes)), out = List<Row>()
   for line in lines.split(',') {
@@ -31,14 +25,6 @@ pub fn thin(
 }
 
 // The same, without the turns and totals.
-pub fn spans(
-  lines: Str,
-  brief: Int = 0,
-  before: Int = 0,
-  after: Int = 0,
-  slice: Int = 0,
-  fold: [Text] = [],
-) -> List<Text> {
-  thin(lines, brief, before, after, slice: slice, fold: fold)
-    .filter(row => not row.starts_with("turn") and not row.starts_with("total"))
+pub fn spans(lines: Str, settings: Settings = Settings {}) -> List<Text> {
+  thin(lines, settings).filter(row => not row.starts_with("turn") and not row.starts_with("total"))
 }

@@ -361,20 +361,22 @@ fn rows_in_both_formats(options: Str, lines: Str) -> List<Text> {
 test "the table and the JSON both have the model's rows" (case: Case) with scenarios {
   expected = case.model().rows()
   with_tool(() => {
-    expect rows_in_both_formats(case.options(), case.text(",")).sorted() == expected
+    expect rows_in_both_formats(case.settings().arguments(), case.text(",")).sorted() == expected
   })
 }
 
 test "with a coarse clock, the JSON moves just the tied spans" (case: Case) with scenarios {
   with_tool(() => {
-    _ = rows_in_both_formats(case.options(), text_of(case.coarse_lines(), ","))
+    _ = rows_in_both_formats(case.settings().arguments(), text_of(case.coarse_lines(), ","))
   })
 }
 
 test "with a coarse clock, a viewer finds each call's own callees" (case: Case) with scenarios {
   input = text_of(case.coarse_lines(), "\n")
   with_tool(() => {
-    expect_right_callees(run_command("--format json {case.options()}", input: input).stdout)
+    expect_right_callees(
+      run_command("--format json {case.settings().arguments()}", input: input).stdout
+    )
   })
 }
 
@@ -400,7 +402,8 @@ test "the table and the JSON agree on every form of row" with scenarios {
   ]
 
   with_tool(() => {
-    printed = fixed_cases().flat_map(case => rows_in_both_formats(case.options(), case.text(",")))
+    printed = fixed_cases()
+      .flat_map(case => rows_in_both_formats(case.settings().arguments(), case.text(",")))
     for (start, end) in forms {
       expect printed.any(row => row.starts_with(start) and row.ends_with(end))
     }

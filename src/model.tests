@@ -1,5 +1,6 @@
 // A slow and plain thinner, which shares no code with the real one. It holds the whole trace, finds
 // every call, and only then decides what to fold.
+import ./settings { Settings }
 
 // One line of a trace.
 pub data Line { at: Int, word: Text, name: Text }
@@ -93,27 +94,10 @@ fn duration(lines: [Line], i: Int) -> Int {
   if i == 0 { 0 } else { lines[i].at - lines[i - 1].at }
 }
 
-pub type Model {
-  lines: List<Line>,
-  state: Replay,
-  brief: Int,
-  before: Int,
-  after: Int,
-  turns: Int,
-  slice: Int,
-  fold: List<Text>,
-}
+pub type Model { lines: List<Line>, state: Replay, settings: Settings }
 
-pub fn Model.new(
-  lines: [Line],
-  brief: Int,
-  before: Int,
-  after: Int,
-  turns: Int,
-  slice: Int,
-  fold: [Text],
-) -> Model {
-  Model { lines, state: replay(lines), brief, before, after, turns, slice, fold }
+pub fn Model.new(lines: [Line], settings: Settings) -> Model {
+  Model { lines, state: replay(lines), settings }
 }
 
 fn Model.ticks(self, span: Span) -> Int {
@@ -128,14 +112,14 @@ fn Model.ticks(self, span: Span) -> Int {
 fn Model.touches_window(self, from: Int, to: Int) -> Bool {
   @lines.any(miss => {
     miss.word == "miss"
-      and @lines[from].at <= miss.at + @after
-      and @lines[to].at >= miss.at - @before
+      and @lines[from].at <= miss.at + @settings.after
+      and @lines[to].at >= miss.at - @settings.before
   })
 }
 
 // Says whether its first tick and its last are in different slices.
 fn Model.crosses_edge(self, from: Int, to: Int) -> Bool {
-  @slice > 0 and @lines[from].at / @slice < (@lines[to].at - 1) / @slice
+  @settings.slice > 0 and @lines[from].at / @settings.slice < (@lines[to].at - 1) / @settings.slice
 }
 
 fn Model.can_hide(self, from: Int, to: Int) -> Bool {
@@ -145,7 +129,7 @@ fn Model.can_hide(self, from: Int, to: Int) -> Bool {
 // Says whether it's a named call, or is entered after one's `enter` and before that one's end.
 fn Model.is_in_named_call(self, call: Span) -> Bool {
   @state.calls.any(named => {
-    @fold.has(named.name)
+    @settings.fold.has(named.name)
       and named.cut != "start"
       and @lines[named.from].word == "enter"
       and named.track == call.track
@@ -164,7 +148,7 @@ fn Model.tree(self) -> List<Node> {
   calls = @state.calls
   var nodes = List.filled(calls.size, Node {})
   for i, call in calls {
-    is_too_long = @ticks(call) >= @brief and not @is_in_named_call(call)
+    is_too_long = @ticks(call) >= @settings.brief and not @is_in_named_call(call)
     if call.cut != "-" or is_too_long or not @can_hide(call.from, call.to) {
       nodes[i].is_kept = true
     }
@@ -280,7 +264,7 @@ pub fn Model.cpu_rows(self) -> List<List<Text>> {
 
     is_kept = turn.name == "unknown"
       or turn.cut != "-"
-      or @ticks(turn) >= @turns
+      or @ticks(turn) >= @settings.turns
       or not @can_hide(turn.from, turn.to)
     if is_kept {
       places.push(@run_rows(run) + [@turn_row(turn)])

@@ -1,5 +1,6 @@
 // The columns are: kind track start end ticks own count nested cut name.
 import ./helpers { spans, thin }
+import ./settings { Settings }
 
 test "an empty trace has no rows" { expect thin("").is_empty() }
 
@@ -102,7 +103,7 @@ test "a function that's named after its interrupt isn't mistaken for it" {
 test "a run of brief calls becomes one summary, and a long call ends the run" {
   lines = "0 switch a, 1 enter f, 3 exit f, 5 enter g, 6 enter h, 7 exit h, 14 exit g, "
     + "20 enter slow, 30 exit slow, 31 enter f, 32 exit f, 40 enter f, 42 exit f"
-  expect spans(lines, brief: 10) == [
+  expect spans(lines, Settings { brief: 10 }) == [
     "summary task:a 1 14 11 11 2 1 - -",
     "call task:a 20 30 10 10 1 - - slow",
     "summary task:a 31 42 3 3 2 0 - f",
@@ -112,19 +113,19 @@ test "a run of brief calls becomes one summary, and a long call ends the run" {
 test "a summary leaves out the time spent interrupted or switched out" {
   lines = "0 switch a, 0 enter f, 1 irq x, 501 iret x, 502 exit f, "
     + "503 enter f, 504 switch b, 900 switch a, 902 exit f"
-  expect spans(lines, brief: 10)
+  expect spans(lines, Settings { brief: 10 })
     == ["call irq:x 1 501 500 500 1 - - irq:x", "summary task:a 0 902 5 5 2 0 - f"]
 }
 
 test "brief interrupts are folded too" {
-  expect spans("0 irq x, 2 iret x, 100 irq x, 103 iret x", brief: 10)
+  expect spans("0 irq x, 2 iret x, 100 irq x, 103 iret x", Settings { brief: 10 })
     == ["summary irq:x 0 103 5 5 2 0 - irq:x"]
 }
 
 test "a run never reaches into or out of a call that's kept" {
   lines = "0 switch a, 0 enter f, 1 exit f, 2 enter slow, 3 enter f, 4 exit f, 20 exit slow, "
     + "21 enter f, 22 exit f"
-  expect spans(lines, brief: 10) == [
+  expect spans(lines, Settings { brief: 10 }) == [
     "summary task:a 0 1 1 1 1 0 - f",
     "summary task:a 3 4 1 1 1 0 - f",
     "call task:a 2 20 18 17 1 - - slow",
@@ -133,14 +134,14 @@ test "a run never reaches into or out of a call that's kept" {
 }
 
 test "a call that's cut is kept, and so are its callers" {
-  expect spans("0 switch a, 0 enter f, 1 enter g, 2 exit f", brief: 10)
+  expect spans("0 switch a, 0 enter f, 1 enter g, 2 exit f", Settings { brief: 10 })
     == ["call task:a 1 2 1 1 1 - end g", "call task:a 0 2 2 1 1 - - f"]
 }
 
 test "calls that are open when their task misses a deadline are kept, even if it isn't running" {
   lines = "0 switch a, 1 enter f, 1 enter g, 2 switch b, 500 miss a, 900 switch a, 900 exit g, "
     + "901 exit f, 902 enter f, 903 exit f"
-  expect spans(lines, brief: 10) == [
+  expect spans(lines, Settings { brief: 10 }) == [
     "miss task:a 500 500 - - - - - -",
     "call task:a 1 900 1 1 1 - - g",
     "call task:a 1 901 2 1 1 - - f",
@@ -149,7 +150,7 @@ test "calls that are open when their task misses a deadline are kept, even if it
 }
 
 test "a call of no length is kept if the deadline is missed inside it" {
-  expect spans("5 switch a, 5 enter f, 5 miss a, 5 exit f", brief: 10)
+  expect spans("5 switch a, 5 enter f, 5 miss a, 5 exit f", Settings { brief: 10 })
     == ["miss task:a 5 5 - - - - - -", "call task:a 5 5 0 0 1 - - f"]
 }
 
@@ -160,7 +161,7 @@ test "a task that never ran can miss a deadline" {
 test "every call that touches a missed deadline's window is kept, in any task" {
   lines = "0 switch b, 88 enter f, 89 exit f, 89 enter g, 90 exit g, 95 irq x, 96 iret x, "
     + "100 miss a, 105 enter h, 106 exit h, 106 enter f, 107 exit f"
-  expect spans(lines, brief: 10, before: 10, after: 5) == [
+  expect spans(lines, Settings { brief: 10, before: 10, after: 5 }) == [
     "summary task:b 88 89 1 1 1 0 - f",
     "call task:b 89 90 1 1 1 - - g",
     "call irq:x 95 96 1 1 1 - - irq:x",
@@ -172,7 +173,7 @@ test "every call that touches a missed deadline's window is kept, in any task" {
 
 test "a summary doesn't reach across a window" {
   lines = "0 switch b, 1 enter f, 2 exit f, 100 miss a, 200 enter f, 201 exit f"
-  expect spans(lines, brief: 10, before: 10, after: 10) == [
+  expect spans(lines, Settings { brief: 10, before: 10, after: 10 }) == [
     "miss task:a 100 100 - - - - - -",
     "summary task:b 1 2 1 1 1 0 - f",
     "summary task:b 200 201 1 1 1 0 - f",
@@ -182,7 +183,7 @@ test "a summary doesn't reach across a window" {
 test "the largest ticks and windows don't overflow" {
   most = Int.max_value()
   lines = "0 switch a, 0 enter f, 0 exit f, {most} miss a, {most} enter f, {most} exit f"
-  expect spans(lines, brief: most, before: most, after: most) == [
+  expect spans(lines, Settings { brief: most, before: most, after: most }) == [
     "call task:a 0 0 0 0 1 - - f",
     "miss task:a {most} {most} - - - - - -",
     "call task:a {most} {most} 0 0 1 - - f",
@@ -191,7 +192,7 @@ test "the largest ticks and windows don't overflow" {
 
 test "a gap cuts off every call, and its ticks are nobody's" {
   lines = "0 switch a, 1 enter f, 3 irq x, 7 enter g, 100 lost 12, 108 switch a, 124 exit f"
-  expect thin(lines, brief: 1000) == [
+  expect thin(lines, Settings { brief: 1000 }) == [
     "turn cpu 0 7 3 - - - - task:a",
     "call task:a 1 7 2 2 1 - end f",
     "call irq:x 7 7 0 0 1 - end g",
@@ -208,7 +209,7 @@ test "a gap cuts off every call, and its ticks are nobody's" {
 
 test "a summary doesn't reach across a gap" {
   lines = "0 switch a, 1 enter f, 2 exit f, 5 lost, 5 switch a, 6 enter f, 7 exit f"
-  expect spans(lines, brief: 10) == [
+  expect spans(lines, Settings { brief: 10 }) == [
     "summary task:a 1 2 1 1 1 0 - f",
     "gap cpu 2 5 3 - - - - -",
     "summary task:a 6 7 1 1 1 0 - f",
@@ -220,7 +221,9 @@ test "a trace can begin and end with lost events" {
 }
 
 test "a call whose entry was lost still covers its task's missed deadline" {
-  expect spans("0 switch a, 10 lost, 10 switch b, 20 miss a, 30 switch a, 31 exit f", brief: 10)
+  expect spans("0 switch a, 10 lost, 10 switch b, 20 miss a, 30 switch a, 31 exit f", Settings {
+    brief: 10,
+  })
     == [
       "gap cpu 0 10 10 - - - - -",
       "miss task:a 20 20 - - - - - -",
@@ -229,14 +232,18 @@ test "a call whose entry was lost still covers its task's missed deadline" {
 }
 
 test "a late task's open calls are kept on the unknown track, even with the narrowest window" {
-  expect spans("1 enter f, 2 enter g, 2 miss a, 2 exit g, 3 exit f, 4 switch a", brief: 10) == [
-    "miss task:a 2 2 - - - - - -",
-    "call unknown 2 2 0 0 1 - - g",
-    "call unknown 1 3 2 2 1 - - f",
-  ]
+  expect spans("1 enter f, 2 enter g, 2 miss a, 2 exit g, 3 exit f, 4 switch a", Settings {
+    brief: 10,
+  })
+    == [
+      "miss task:a 2 2 - - - - - -",
+      "call unknown 2 2 0 0 1 - - g",
+      "call unknown 1 3 2 2 1 - - f",
+    ]
 
-  expect spans("0 switch a, 5 lost, 6 enter f, 7 miss a, 8 exit f, 9 switch a", brief: 10)
-    == ["gap cpu 0 5 5 - - - - -", "miss task:a 7 7 - - - - - -", "call unknown 6 8 2 2 1 - - f"]
+  expect spans("0 switch a, 5 lost, 6 enter f, 7 miss a, 8 exit f, 9 switch a", Settings {
+    brief: 10,
+  }) == ["gap cpu 0 5 5 - - - - -", "miss task:a 7 7 - - - - - -", "call unknown 6 8 2 2 1 - - f"]
 }
 
 test "nothing is folded across an edge, and empty slices have no rows" {
@@ -244,7 +251,7 @@ test "nothing is folded across an edge, and empty slices have no rows" {
     + "10 enter g, 12 exit g, 17 enter outer, 18 enter f, 19 exit f, 21 enter f, 22 exit f, "
     + "23 exit outer, 24 enter g, 25 exit g, 9000000000001 enter g, 9000000000002 exit g, "
     + "9000000000009 enter f, 9000000000011 exit f"
-  expect thin(lines, brief: 100, slice: 10) == [
+  expect thin(lines, Settings { brief: 100, slice: 10 }) == [
     "summary task:a 1 10 5 5 3 0 - f",
     "summary task:a 10 12 2 2 1 0 - g",
     "summary task:a 18 19 1 1 1 0 - f",
@@ -261,14 +268,14 @@ test "nothing is folded across an edge, and empty slices have no rows" {
 test "a call that begins a new run is still folded, with its callees" {
   lines = "0 switch a, 1 enter f, 2 exit f, 10 enter g, 10 enter h, 11 exit h, 12 enter h, "
     + "13 exit h, 14 exit g"
-  expect spans(lines, brief: 100, slice: 10)
+  expect spans(lines, Settings { brief: 100, slice: 10 })
     == ["summary task:a 1 2 1 1 1 0 - f", "summary task:a 10 14 4 4 1 2 - g"]
 }
 
 test "an interrupt of no length on an edge only joins a run from the slice that ends there" {
   lines = "1 irq x, 2 iret x, 10 irq x, 10 iret x, 20 irq x, 20 iret x, 21 irq x, 22 iret x, "
     + "29 irq x, 31 iret x"
-  expect spans(lines, brief: 100, slice: 10) == [
+  expect spans(lines, Settings { brief: 100, slice: 10 }) == [
     "summary irq:x 1 10 1 1 2 0 - irq:x",
     "summary irq:x 20 22 1 1 2 0 - irq:x",
     "call irq:x 29 31 2 2 1 - - irq:x",
@@ -278,7 +285,7 @@ test "an interrupt of no length on an edge only joins a run from the slice that 
 test "an edge beyond the largest tick doesn't overflow" {
   most = Int.max_value()
   lines = "{most - 2} irq x, {most - 1} iret x, {most - 1} irq x, {most} iret x"
-  expect spans(lines, brief: 10, slice: most - 1) == [
+  expect spans(lines, Settings { brief: 10, slice: most - 1 }) == [
     "summary irq:x {most - 2} {most - 1} 1 1 1 0 - irq:x",
     "summary irq:x {most - 1} {most} 1 1 1 0 - irq:x",
   ]
