@@ -1,3 +1,4 @@
+// Turns, and the runs that `--turns` folds them into.
 // The columns are: kind track start end ticks own count nested cut name.
 import ./helpers { thin }
 import ./settings { Settings }
