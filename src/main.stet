@@ -96,7 +96,7 @@ fn report(failure: Failure, options: Options) -> u8 {
   io.report(exit_code, "thin-trace: {system.unquoted_line(message)}")
 }
 
-fn main() -> u8 {
+pub fn main() -> u8 {
   options = cli.read<Options>("thin-trace") catch e { return cli.report(e) }
   run(options) catch failure { return report(failure, options) }
   0

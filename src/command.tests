@@ -1,0 +1,27 @@
+// Helpers for the tests that run the real main, on a simulated machine.
+import server/scenarios { run_command }
+import ./main
+import ./viewer { rows_from_json }
+
+pub fn with_tool(scene: fn()) {
+  scenarios.run(
+    main.main,
+    autostart: false,
+    files: [("in", "0 switch a\n5 enter f\n9 exit f\n")],
+    scene,
+  )
+}
+
+// Runs a trace whose lines are separated by commas, and returns the JSON's rows in order.
+pub fn json_rows(options: Str, lines: Str) -> List<Text> {
+  result = run_command("--format json {options}", input: lines.replace(",", "\n"))
+  expect result.exit_code == 0
+  rows_from_json(result.stdout)
+}
+
+// The same for the table.
+pub fn table_rows(options: Str, lines: Str) -> List<Text> {
+  result = run_command(options, input: lines.replace(",", "\n"))
+  expect result.exit_code == 0
+  result.stdout.lines()[1..].map(line => line.replace("\t", " "))
+}
