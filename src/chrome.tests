@@ -58,3 +58,33 @@ test "in JSON, a run of turns is one span, with its shares as arguments" with sc
     expect quoted.contains(`"shares":{"task:\"a\\":{`)
   })
 }
+
+test "the JSON has the unknown task, a gap with no count and a task that never ran" with scenarios {
+  input = "100 enter boot\n104 switch a\n110 lost\n115 miss b\n"
+  expected = [
+    `{"traceEvents":[`,
+    `{"ph":"M","pid":1,"tid":1,"name":"thread_name","args":{"name":"cpu"}},`,
+    `{"ph":"X","pid":1,"tid":2,"name":"boot (end not seen)","cat":"call","ts":100,"dur":4,`
+      + `"args":{"ticks":4,"own":4}},`,
+    `{"ph":"X","pid":1,"tid":1,"name":"unknown","cat":"turn","ts":100,"dur":4,"args":{"ticks":4}},`,
+    `{"ph":"X","pid":1,"tid":1,"name":"task:a","cat":"turn","ts":104,"dur":0,"args":{"ticks":0}},`,
+    `{"ph":"X","pid":1,"tid":1,"name":"GAP: events lost","cat":"gap","ts":104,"dur":6,"args":{}},`,
+    `{"ph":"i","pid":1,"tid":7,"name":"MISSED DEADLINE","cat":"miss","ts":115,"s":"t","args":{}},`,
+    `{"ph":"X","pid":1,"tid":1,"name":"unknown","cat":"turn","ts":110,"dur":5,"args":{"ticks":5}},`,
+    `{"ph":"i","pid":1,"tid":2,"name":"total","cat":"total","ts":115,"s":"t",`
+      + `"args":{"ticks":9,"own":5}},`,
+    `{"ph":"M","pid":1,"tid":2,"name":"thread_name","args":{"name":"unknown"}},`,
+    `{"ph":"i","pid":1,"tid":5,"name":"total","cat":"total","ts":115,"s":"t",`
+      + `"args":{"ticks":0,"own":0}},`,
+    `{"ph":"M","pid":1,"tid":5,"name":"thread_name","args":{"name":"task:a"}},`,
+    `{"ph":"i","pid":1,"tid":7,"name":"total","cat":"total","ts":115,"s":"t",`
+      + `"args":{"ticks":0,"own":0}},`,
+    `{"ph":"M","pid":1,"tid":7,"name":"thread_name","args":{"name":"task:b"}}`,
+    `]}`,
+  ]
+
+  with_tool(() => {
+    expect run_command("--format json", input: input)
+      == CommandResult { stdout: expected.join("\n") + "\n" }
+  })
+}

@@ -1,6 +1,6 @@
 // The command's exit code and message when a run fails.
 import server/scenarios { CommandResult, run_command, start_command }
-import ./command { with_tool }
+import ./command { table_of, with_tool }
 
 test "a damaged line is reported by its number" with scenarios {
   with_tool(() => {
@@ -36,5 +36,21 @@ test "a reader that goes away ends the tool with 141" with scenarios {
     process = start_command("in")
     process.close_output()
     expect process.wait_for_exit(1m) == 141
+  })
+}
+
+test "the events that are still in the buffer at a damaged line get no rows" with scenarios {
+  with_tool(() => {
+    result = run_command("", input: "# a comment\n0 switch a\n5 enter f\n4 exit f\n9 miss a\n")
+    expect result.exit_code == 1 and result.stdout == table_of([])
+    expect result.stderr.contains("earlier")
+  })
+}
+
+test "a file that can't be opened gives not even a header" with scenarios {
+  with_tool(() => {
+    result = run_command("absent.trace")
+    expect result.exit_code == 2 and result.stdout.is_empty()
+    expect result.stderr.contains("absent.trace")
   })
 }

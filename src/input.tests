@@ -49,3 +49,19 @@ test "a file that changes never gives a mixed or partial answer" with scenarios 
     }
   })
 }
+
+test "a trace may have comments, blanks, CR LF, spaced names and no last line end" with scenarios {
+  input = "# from the board\r\n\r\n 0\tswitch  Tmr Svc \r\n5 enter café\r\n9 exit café\r\n"
+    + "  # a note\r\n12 enter read sensor\r\n212 exit read sensor"
+  expected = """
+    kind\ttrack\tstart\tend\tticks\town\tcount\tnested\tcut\tname
+    summary\ttask:Tmr Svc\t5\t9\t4\t4\t1\t0\t-\tcafé
+    call\ttask:Tmr Svc\t12\t212\t200\t200\t1\t-\t-\tread sensor
+    turn\tcpu\t0\t212\t212\t-\t-\t-\t-\ttask:Tmr Svc
+    total\ttask:Tmr Svc\t-\t-\t212\t8\t-\t-\t-\t-
+
+    """
+  with_tool(() => {
+    expect run_command("-", input: input) == CommandResult { stdout: expected }
+  })
+}

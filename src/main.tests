@@ -1,6 +1,6 @@
 // The command's options.
 import server/scenarios { CommandResult, run_command }
-import ./command { with_tool }
+import ./command { expect_table, with_tool }
 
 test "a length of time has to be a whole number of ticks" with scenarios {
   option = each("--brief", "--turns", "--slice")
@@ -87,5 +87,40 @@ test "--before and --after set the window around a missed deadline" with scenari
     expect early.contains("call\ttask:a\t0\t") and early.contains("summary\ttask:a\t9\t")
     late = run_command("--before 2 --after 5", input: input).stdout
     expect late.contains("summary\ttask:a\t0\t") and late.contains("call\ttask:a\t9\t")
+  })
+}
+
+test "the window has both its ends, and keeps the calls of every task" with scenarios {
+  lines = "0 switch a, 1 enter lock, 2 switch b, 88 enter f, 89 exit f, 89 enter g, 90 exit g, "
+    + "100 miss a, 105 enter h, 106 exit h, 106 enter f, 107 exit f, 900 switch a, "
+    + "901 exit lock"
+  with_tool(() => {
+    expect_table("--before 10 --after 5", lines, [
+      "turn cpu 0 2 2 - - - - task:a",
+      "summary task:b 88 89 1 1 1 0 - f",
+      "call task:b 89 90 1 1 1 - - g",
+      "miss task:a 100 100 - - - - - -",
+      "call task:b 105 106 1 1 1 - - h",
+      "turn cpu 2 900 898 - - - - task:b",
+      "call task:a 1 901 2 2 1 - - lock",
+      "turn cpu 900 901 1 - - - - task:a",
+      "total task:a - - 3 1 - - - -",
+      "summary task:b 106 107 1 1 1 0 - f",
+      "total task:b - - 898 894 - - - -",
+    ])
+  })
+}
+
+test "--before and --after can be as large as a tick" with scenarios {
+  most = Int.max_value()
+  lines = "0 switch a, 0 enter f, 1 exit f, {most - 1} miss a, {most} enter g, {most} exit g"
+  with_tool(() => {
+    expect_table("--before {most} --after {most}", lines, [
+      "call task:a 0 1 1 1 1 - - f",
+      "miss task:a {most - 1} {most - 1} - - - - - -",
+      "call task:a {most} {most} 0 0 1 - - g",
+      "turn cpu 0 {most} {most} - - - - task:a",
+      "total task:a - - {most} {most - 1} - - - -",
+    ])
   })
 }

@@ -1,5 +1,7 @@
 // Which track gets each tick and call, across switches, interrupts and gaps.
 // The columns are: kind track start end ticks own count nested cut name.
+import server/scenarios
+import ./command { expect_table, with_tool }
 import ./helpers { spans, thin }
 import ./settings { Settings }
 
@@ -93,4 +95,23 @@ test "a summary doesn't reach across a gap" {
 
 test "a trace can begin and end with lost events" {
   expect thin("5 lost 1, 9 lost 2") == ["gap cpu 5 5 0 - 1 - - -", "gap cpu 5 9 4 - 2 - - -"]
+}
+
+test "of several brief interrupts, only a whole one is folded" with scenarios {
+  lines = "0 switch a, 10 irq x, 11 irq y, 13 irq x, 14 switch b, 15 irq y, 19 iret x, 30 iret y"
+  with_tool(() => {
+    expect_table("", lines, [
+      "call irq:y 11 13 2 2 1 - end irq:y",
+      "call irq:x 10 13 1 1 1 - end irq:x",
+      "turn cpu 0 14 10 - - - - task:a",
+      "call irq:y 15 19 4 4 1 - end irq:y",
+      "call irq:y 30 30 0 0 1 - start irq:y",
+      "turn cpu 14 30 11 - - - - task:b",
+      "total task:a - - 10 10 - - - -",
+      "summary irq:x 13 19 2 2 1 0 - irq:x",
+      "total irq:x - - 3 0 - - - -",
+      "total irq:y - - 6 0 - - - -",
+      "total task:b - - 11 11 - - - -",
+    ])
+  })
 }

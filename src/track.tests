@@ -1,5 +1,7 @@
 // A track's stack, the calls that are cut, and the runs that brief calls make.
 // The columns are: kind track start end ticks own count nested cut name.
+import server/scenarios
+import ./command { expect_table, with_tool }
 import ./helpers { spans, thin }
 import ./settings { Settings }
 
@@ -75,4 +77,21 @@ test "a run never reaches into or out of a call that's kept" {
 test "a call that's cut is kept, and so are its callers" {
   expect spans("0 switch a, 0 enter f, 1 enter g, 2 exit f", Settings { brief: 10 })
     == ["call task:a 1 2 1 1 1 - end g", "call task:a 0 2 2 1 1 - - f"]
+}
+
+test "brief calls are still folded after a long jump and a stray exit" with scenarios {
+  lines = "0 switch a, 0 enter f, 1 enter f, 2 enter g, 3 enter h, 5 exit f, 6 exit g, 7 enter h, "
+    + "8 exit h, 9 exit f"
+  with_tool(() => {
+    expect_table("", lines, [
+      "call task:a 3 5 2 2 1 - end h",
+      "call task:a 2 5 3 1 1 - end g",
+      "call task:a 1 5 4 1 1 - - f",
+      "call task:a 6 6 0 0 1 - start g",
+      "summary task:a 7 8 1 1 1 0 - h",
+      "call task:a 0 9 9 4 1 - - f",
+      "turn cpu 0 9 9 - - - - task:a",
+      "total task:a - - 9 0 - - - -",
+    ])
+  })
 }
