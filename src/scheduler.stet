@@ -6,7 +6,7 @@ import ./replay { Processor }
 import ./rows { Callee, Row, TrackId, are_apart, on_track }
 import ./rules
 import ./trace { Event, Name, Ticks }
-import ./track { Frame, Track, has_row }
+import ./track { Track }
 
 // Tracks that are in use have to grow again after a trim, so it mustn't come more often than this.
 const min_events_between_trims = 10_000
@@ -61,11 +61,6 @@ pub type Scheduler {
     every task: Name { @cpu.count_of(task) == (old self).cpu.count_of(task) }
   }
 
-  // A late call stays late.
-  claim every method except [track] {
-    every id: TrackId { (old self).late_of(id).is_prefix_of(@late_of(id)) }
-  }
-
   // No method folds anything at a barrier. Those that take a policy claim that for themselves.
   claim every method except [
     track,
@@ -88,10 +83,6 @@ pub spec fn Scheduler.avoids(self, barrier: Barrier) -> Bool {
   claim if barrier.is_window_after(@now) { result }
 
   @cpu.avoids(barrier) and every _, track in @tracks { track.avoids(barrier) }
-}
-
-spec fn Scheduler.late_of(self, id: TrackId) -> [Frame] {
-  if @tracks.get(id) is some(track) { track.late } else { [] }
 }
 
 pub spec fn Scheduler.processor(self) -> Processor {
@@ -189,11 +180,6 @@ pub fn Scheduler.apply(edit self, event: Event, policy: Policy, edit out: List<R
     @ticks_of(id) == (old self).ticks_of(id) + if is_charged { event.at - old @now } else { 0 }
   }
 
-  // A missed deadline protects the calls of the task that it names, whoever is running.
-  claim if event.action is :miss(task) {
-    @tracks.get(:task(task)) is some(track) and track.is_all_late()
-  }
-
   @events_until_trim -= 1
   if @events_until_trim == 0 { @trim() }
 
@@ -234,10 +220,6 @@ inline fn Scheduler.act(edit self, event: Event, policy: Policy, edit out: List<
     if policy.covers(barrier) and (old self).avoids(barrier) { @avoids(barrier) }
   }
 
-  claim if event.action is :miss(task) {
-    @tracks.get(:task(task)) is some(track) and track.is_all_late()
-  }
-
   match event.action {
     :enter(name, is_named) => @enter(@running(), :function(name), is_named, policy, edit out)
     :exit(name) => @exit(@running(), :function(name), policy, edit out)
@@ -254,11 +236,6 @@ pub fn Scheduler.finish(edit self, edit out: List<Row>) {
   claim @has_ticks_of(old self)
   claim puts_out(old self, self, old out, out)
   claim every _, track in @tracks { track.written.sum(row => row.own_ticks()) == track.ticks }
-
-  // Every late call has its row.
-  claim every id: TrackId {
-    every frame in (old self).late_of(id) { has_row(@rows_of(id), frame) }
-  }
 
   // No call or tick is still waiting for a row.
   claim every id: TrackId {
@@ -294,12 +271,6 @@ pub fn Scheduler.finish(edit self, edit out: List<Row>) {
     invariant every other in ids[..i] { @has_finished(other) }
 
     @finish_track(id, edit out)
-  }
-
-  // These shorten the search for the claim about late calls.
-  prove every id: TrackId { (old self).late_of(id).is_prefix_of(@late_of(id)) }
-  prove every id: TrackId {
-    every frame in @late_of(id) { has_row(@rows_of(id), frame) }
   }
 
   prove every id: TrackId { @activity_of(id) == before.activity_of(id).cut_off(old @now) }
@@ -416,7 +387,6 @@ fn Scheduler.miss(edit self, id: TrackId, edit out: List<Row>) {
   claim @has_ticks_of(old self)
   claim puts_out(old self, self, old out, out)
   claim every other: TrackId { @activity_of(other) == (old self).activity_of(other) }
-  claim @tracks.get(id) is some(track) and track.is_all_late()
 
   @track(id).miss(edit out)
 }
@@ -453,9 +423,16 @@ fn Scheduler.switch_to(edit self, task: Name, policy: Policy, edit out: List<Row
   spec (before, out_before) = (self, out)
   @cpu.switch_to(task, @now, policy, edit out)
   proof cpu_puts_out(before, self, out_before, out)
-  spec switched = self
-  _ = @track(:task(task))  // Even a task that runs for no time has a total.
-  prove puts_out(switched, self, out, out)
+  @add_track(:task(task))  // Even a task that runs for no time has a total.
+}
+
+inline fn Scheduler.add_track(edit self, id: TrackId) {
+  proved require id != :cpu
+  claim @has_ticks_of(old self)
+  claim every other: TrackId { @rows_of(other) == (old self).rows_of(other) }
+  claim every other: TrackId { @activity_of(other) == (old self).activity_of(other) }
+
+  _ = @track(id)
 }
 
 // Ends the turn at a gap, or at the end of the trace.

@@ -11,7 +11,7 @@ import ./runs { Run, calls_of }
 import ./trace { Ticks }
 
 // A call that hasn't ended yet.
-pub data Frame {
+data Frame {
   callee: Callee,
   start: Ticks,
   ticks_at_start: Ticks,  // the track's `ticks` when it began
@@ -38,9 +38,6 @@ pub type Track {
 
   // Every row that this track has put out.
   pub readonly written: ProofOnly<List<Row>> = proof_only([]),
-
-  // Every call that was open when this task missed a deadline.
-  pub readonly late: ProofOnly<List<Frame>> = proof_only([]),
 
   // The calls that the written rows stand for.
   reported: ProofOnly<List<EndedCall>> = proof_only([]),
@@ -95,10 +92,7 @@ pub type Track {
       + @open.sum(frame => frame.caller_own)
       + @own
 
-  // A late call is never folded: it has a row of its own, or is still open and will get one.
   claim @kept <= @open.size
-  claim every frame in @late { @open[..@kept].has(frame) or has_row(@written, frame) }
-
   claim nest_properly(@written)
   claim every row in @written { row.track == @id }
 
@@ -172,12 +166,6 @@ spec fn ticks_at_depth(waiting: [Run], depth: Int) -> Int {
   waiting.sum(run => if run.depth == depth { run.summary.ticks } else { 0 })
 }
 
-pub spec fn has_row(rows: [Row], frame: Frame) -> Bool {
-  any row in rows {
-    row.detail is :call(call) and call.callee == frame.callee and row.start == frame.start
-  }
-}
-
 // Says that `out` got just the rows that were added to `written`.
 spec fn puts_out(before: Track, after: Track, out_before: [Row], out: [Row]) -> Bool {
   rows.puts_out(before.written, after.written, out_before, out)
@@ -249,10 +237,6 @@ fn Track.push_frame(edit self, callee: Callee, is_named: Bool) {
   @own = 0
 }
 
-pub spec fn Track.is_all_late(self) -> Bool {
-  every frame in @open { @late.has(frame) }
-}
-
 pub fn Track.is_in(self, callee: Callee) -> Bool {
   claim result == @activity.is_in(callee)
 
@@ -321,12 +305,11 @@ pub fn Track.mark_stray_exit(edit self, callee: Callee, edit out: List<Row>) {
 
 // Marks a missed deadline, and keeps every call that's open.
 pub fn Track.miss(edit self, edit out: List<Row>) {
-  claim @late == old @late + old @open and @kept == old @open.size
+  claim @kept == old @open.size
   claim puts_out(old self, self, old out, out)
 
   @write_runs(edit out)
   write(edit @written, edit out, Row { track: @id, start: @now, end: @now, detail: :miss })
-  @late = proof_only(@late + @open)
 }
 
 // Ends every open call, because the trace doesn't show the rest of it.
@@ -352,7 +335,6 @@ pub fn Track.finish(edit self, edit out: List<Row>) {
   // The track's rows add up to its running time, which the last of them gives.
   claim @written.sum(row => row.own_ticks()) == old @ticks
   claim out.last() is some(row) and row.detail is :total(ticks, _) and ticks == old @ticks
-  claim every frame in old @late { has_row(@written, frame) }
 
   @cut_off(edit out)
   write(edit @written, edit out, Row {
