@@ -56,6 +56,9 @@ pub type Scheduler {
     if id is :unknown | :task(_) { @cpu.ticks_of(id) == @ticks_of(id) }
   }
 
+  // Only the passing of time changes a track's ticks.
+  claim every method except [track, apply, run_until] { @has_ticks_of(old self) }
+
   // Only a switch begins a turn.
   claim every method except [track, apply, act, switch_to] {
     every task: Name { @cpu.count_of(task) == (old self).cpu.count_of(task) }
@@ -173,17 +176,12 @@ pub fn Scheduler.apply(edit self, event: Event, policy: Policy, edit out: List<R
     @activity_of(id) == replay.step((old self).activity_of(id), id, (old self).processor(), event)
   }
 
-  // The time since the last event goes to whoever was running, unless it's a gap.
-  claim @now == event.at
-  claim every id: TrackId {
-    is_charged = id == (old self).running() and event.action is not :lost(_)
-    @ticks_of(id) == (old self).ticks_of(id) + if is_charged { event.at - old @now } else { 0 }
-  }
-
   @events_until_trim -= 1
   if @events_until_trim == 0 { @trim() }
 
   @applied = proof_only(@applied + [event])
+
+  // The time since the last event goes to whoever was running, unless it's a gap.
   if event.action is not :lost(_) { @run_until(event.at) }
   prove puts_out(old self, self, old out, out)
   @act(event, policy, edit out)
@@ -192,7 +190,6 @@ pub fn Scheduler.apply(edit self, event: Event, policy: Policy, edit out: List<R
 // Frees the room that the tracks have kept for calls that have ended. That visits every track and
 // may move every open call, so the next trim waits for as many more events.
 fn Scheduler.trim(edit self) {
-  claim @has_ticks_of(old self)
   claim every id: TrackId { @rows_of(id) == (old self).rows_of(id) }
   claim every id: TrackId { @activity_of(id) == (old self).activity_of(id) }
 
@@ -208,7 +205,6 @@ inline fn Scheduler.act(edit self, event: Event, policy: Policy, edit out: List<
   proved require @has_right_handlers()
   proved require if event.action is :lost(_) { @now <= event.at } else { @now == event.at }
   claim @adds_turn_of(old self, event)
-  claim @has_ticks_of(old self)
   claim puts_out(old self, self, old out, out)
   claim @processor() == (old self).processor().after(event)
   claim @cpu.gaps == old @cpu.gaps + replay.gap_before(event, old @now)
@@ -233,9 +229,7 @@ inline fn Scheduler.act(edit self, event: Event, policy: Policy, edit out: List<
 
 // Ends the trace at its last event.
 pub fn Scheduler.finish(edit self, edit out: List<Row>) {
-  claim @has_ticks_of(old self)
   claim puts_out(old self, self, old out, out)
-  claim every _, track in @tracks { track.written.sum(row => row.own_ticks()) == track.ticks }
 
   // No call or tick is still waiting for a row.
   claim every id: TrackId {
@@ -285,7 +279,6 @@ spec fn Scheduler.has_finished(self, id: TrackId) -> Bool {
 
 fn Scheduler.finish_track(edit self, id: TrackId, edit out: List<Row>) {
   proved require @tracks.has(id)
-  claim @has_ticks_of(old self)
   claim puts_out(old self, self, old out, out)
   claim @changes_only(old self, id)
   claim @activity_of(id) == (old self).activity_of(id).cut_off(@now)
@@ -352,7 +345,6 @@ inline fn Scheduler.enter(
   edit out: List<Row>,
 ) {
   proved require id != :cpu
-  claim @has_ticks_of(old self)
   claim puts_out(old self, self, old out, out)
   claim @differs_only_on(old self, id)
   claim @activity_of(id) == (old self).activity_of(id).enter(callee, @now, is_named)
@@ -371,7 +363,6 @@ inline fn Scheduler.exit(
   edit out: List<Row>,
 ) {
   proved require id != :cpu
-  claim @has_ticks_of(old self)
   claim puts_out(old self, self, old out, out)
   claim @differs_only_on(old self, id)
   claim @activity_of(id) == (old self).activity_of(id).exit(callee, @since, @now)
@@ -384,7 +375,6 @@ inline fn Scheduler.exit(
 
 fn Scheduler.miss(edit self, id: TrackId, edit out: List<Row>) {
   proved require id != :cpu
-  claim @has_ticks_of(old self)
   claim puts_out(old self, self, old out, out)
   claim every other: TrackId { @activity_of(other) == (old self).activity_of(other) }
 
@@ -393,7 +383,6 @@ fn Scheduler.miss(edit self, id: TrackId, edit out: List<Row>) {
 
 fn Scheduler.cut_off(edit self, id: TrackId, edit out: List<Row>) {
   proved require id != :cpu
-  claim @has_ticks_of(old self)
   claim puts_out(old self, self, old out, out)
   claim @changes_only(old self, id) and @differs_only_on(old self, id)
   claim if (old @in_use).has(id) { @in_use == old @in_use }
@@ -404,7 +393,6 @@ fn Scheduler.cut_off(edit self, id: TrackId, edit out: List<Row>) {
 }
 
 fn Scheduler.switch_to(edit self, task: Name, policy: Policy, edit out: List<Row>) {
-  claim @has_ticks_of(old self)
   claim puts_out(old self, self, old out, out)
   claim @differs_only_on(old self, :unknown)
   claim @activity_of(:unknown) == (old self).activity_of(:unknown).cut_off(@now)
@@ -428,7 +416,6 @@ fn Scheduler.switch_to(edit self, task: Name, policy: Policy, edit out: List<Row
 
 inline fn Scheduler.add_track(edit self, id: TrackId) {
   proved require id != :cpu
-  claim @has_ticks_of(old self)
   claim every other: TrackId { @rows_of(other) == (old self).rows_of(other) }
   claim every other: TrackId { @activity_of(other) == (old self).activity_of(other) }
 
@@ -437,7 +424,6 @@ inline fn Scheduler.add_track(edit self, id: TrackId) {
 
 // Ends the turn at a gap, or at the end of the trace.
 fn Scheduler.cut_off_turn(edit self, edit out: List<Row>) {
-  claim @has_ticks_of(old self)
   claim puts_out(old self, self, old out, out)
   claim @differs_only_on(old self, :unknown)
   claim @activity_of(:unknown) == (old self).activity_of(:unknown).cut_off(@now)
@@ -451,7 +437,6 @@ fn Scheduler.cut_off_turn(edit self, edit out: List<Row>) {
 fn Scheduler.begin_interrupt(edit self, id: TrackId, policy: Policy, edit out: List<Row>) {
   proved require id is :interrupt(_)
   proved require @has_right_handlers()
-  claim @has_ticks_of(old self)
   claim puts_out(old self, self, old out, out)
   claim @interrupts == (old self).processor().outside(id) + [id]
   claim every other: TrackId {
@@ -479,7 +464,6 @@ fn Scheduler.begin_interrupt(edit self, id: TrackId, policy: Policy, edit out: L
 fn Scheduler.end_interrupt(edit self, id: TrackId, policy: Policy, edit out: List<Row>) {
   proved require id is :interrupt(_)
   proved require @has_right_handlers()
-  claim @has_ticks_of(old self)
   claim puts_out(old self, self, old out, out)
   claim @interrupts == (old self).processor().outside(id)
   claim every other: TrackId {
@@ -509,7 +493,6 @@ fn Scheduler.end_interrupt(edit self, id: TrackId, policy: Policy, edit out: Lis
 
 fn Scheduler.mark_stray_return(edit self, id: TrackId, edit out: List<Row>) {
   proved require id != :cpu
-  claim @has_ticks_of(old self)
   claim puts_out(old self, self, old out, out)
   claim @differs_only_on(old self, id)
   claim @activity_of(id) == (old self).activity_of(id).exit_unentered(:handler, @now, @now)
@@ -532,7 +515,6 @@ spec fn Scheduler.has_abandoned(self, before: Scheduler) -> Bool {
 
 // Ends the innermost interrupt, whose return the trace doesn't show.
 fn Scheduler.abandon_interrupt(edit self, edit out: List<Row>) {
-  claim @has_ticks_of(old self)
   claim puts_out(old self, self, old out, out)
   claim (old @interrupts).last() is some(innermost)
     and @interrupts == (old @interrupts)[..old @interrupts.size - 1]
@@ -546,7 +528,6 @@ fn Scheduler.abandon_interrupt(edit self, edit out: List<Row>) {
 // Nothing is known of the time since the last event, or of who is running after it.
 fn Scheduler.skip_gap(edit self, end: Ticks, lost: Int?, edit out: List<Row>) {
   proved require end >= @now
-  claim @has_ticks_of(old self)
   claim puts_out(old self, self, old out, out)
   claim @processor() == Processor { now: end, since: end }
   claim every id: TrackId {

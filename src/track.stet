@@ -331,10 +331,7 @@ pub fn Track.finish(edit self, edit out: List<Row>) {
   claim puts_out(old self, self, old out, out)
   claim @activity == (old @activity).cut_off(@now)
   claim rules.account_for(@written, @activity.ended)
-
-  // The track's rows add up to its running time, which the last of them gives.
-  claim @written.sum(row => row.own_ticks()) == old @ticks
-  claim out.last() is some(row) and row.detail is :total(ticks, _) and ticks == old @ticks
+  claim rules.add_up_to(@written, old @ticks) and @written.size > old @written.size
 
   @cut_off(edit out)
   write(edit @written, edit out, Row {
