@@ -125,14 +125,19 @@ pub spec fn Scheduler.rows_of(self, id: TrackId) -> [Row] {
 }
 
 // Says that `out` got just the rows that were added to the tracks, with each track's in order.
-pub spec fn puts_out(before: Scheduler, after: Scheduler, out_before: [Row], out: [Row]) -> Bool {
+pub spec fn merges_rows(
+  before: Scheduler,
+  after: Scheduler,
+  out_before: [Row],
+  out: [Row],
+) -> Bool {
   opaque
   out_before.is_prefix_of(out) and every id: TrackId {
     after.rows_of(id) == before.rows_of(id) + on_track(out[out_before.size..], id)
   }
 }
 
-proof fn puts_out_in_turn(
+proof fn merges_in_turn(
   first: Scheduler,
   second: Scheduler,
   third: Scheduler,
@@ -140,17 +145,17 @@ proof fn puts_out_in_turn(
   b: [Row],
   c: [Row],
 ) {
-  about puts_out(first, second, a, b), puts_out(second, third, b, c)
+  about merges_rows(first, second, a, b), merges_rows(second, third, b, c)
 
-  require puts_out(first, second, a, b), puts_out(second, third, b, c)
+  require merges_rows(first, second, a, b), merges_rows(second, third, b, c)
 
-  claim puts_out(first, third, a, c)
+  claim merges_rows(first, third, a, c)
 }
 
-proof fn cpu_puts_out(before: Scheduler, after: Scheduler, out_before: [Row], out: [Row]) {
+proof fn merges_cpu_rows(before: Scheduler, after: Scheduler, out_before: [Row], out: [Row]) {
   require rows.puts_out(before.cpu.written, after.cpu.written, out_before, out)
   require identical(before.tracks, after.tracks)
-  claim puts_out(before, after, out_before, out)
+  claim merges_rows(before, after, out_before, out)
 }
 
 pub fn Scheduler.new(start: Ticks) -> Scheduler {
@@ -164,7 +169,7 @@ pub fn Scheduler.apply(edit self, event: Event, policy: Policy, edit out: List<R
   proved require @has_right_handlers()
   claim @applied == old @applied + [event]
   claim @adds_turn_of(old self, event)
-  claim puts_out(old self, self, old out, out)
+  claim merges_rows(old self, self, old out, out)
   claim every barrier: Barrier {
     if policy.covers(barrier) and (old self).avoids(barrier) { @avoids(barrier) }
   }
@@ -183,7 +188,7 @@ pub fn Scheduler.apply(edit self, event: Event, policy: Policy, edit out: List<R
 
   // The time since the last event goes to whoever was running, unless it's a gap.
   if event.action is not :lost(_) { @run_until(event.at) }
-  prove puts_out(old self, self, old out, out)
+  prove merges_rows(old self, self, old out, out)
   @act(event, policy, edit out)
 }
 
@@ -205,7 +210,7 @@ inline fn Scheduler.act(edit self, event: Event, policy: Policy, edit out: List<
   proved require @has_right_handlers()
   proved require if event.action is :lost(_) { @now <= event.at } else { @now == event.at }
   claim @adds_turn_of(old self, event)
-  claim puts_out(old self, self, old out, out)
+  claim merges_rows(old self, self, old out, out)
   claim @processor() == (old self).processor().after(event)
   claim @cpu.gaps == old @cpu.gaps + replay.gap_before(event, old @now)
   claim every id: TrackId {
@@ -229,7 +234,7 @@ inline fn Scheduler.act(edit self, event: Event, policy: Policy, edit out: List<
 
 // Ends the trace at its last event.
 pub fn Scheduler.finish(edit self, edit out: List<Row>) {
-  claim puts_out(old self, self, old out, out)
+  claim merges_rows(old self, self, old out, out)
 
   // No call or tick is still waiting for a row.
   claim every id: TrackId {
@@ -259,7 +264,7 @@ pub fn Scheduler.finish(edit self, edit out: List<Row>) {
   ids = @tracks.keys()
   for i, id in ids {
     invariant @has_ticks_of(old self)
-    invariant puts_out(old self, self, old out, out)
+    invariant merges_rows(old self, self, old out, out)
     invariant every other: TrackId { @tracks.has(other) == ids.has(other) }
     invariant @has_cut_off(before, ids[..i])
     invariant every other in ids[..i] { @has_finished(other) }
@@ -279,7 +284,7 @@ spec fn Scheduler.has_finished(self, id: TrackId) -> Bool {
 
 fn Scheduler.finish_track(edit self, id: TrackId, edit out: List<Row>) {
   proved require @tracks.has(id)
-  claim puts_out(old self, self, old out, out)
+  claim merges_rows(old self, self, old out, out)
   claim @changes_only(old self, id)
   claim @activity_of(id) == (old self).activity_of(id).cut_off(@now)
   claim @has_finished(id)
@@ -345,7 +350,7 @@ inline fn Scheduler.enter(
   edit out: List<Row>,
 ) {
   proved require id != :cpu
-  claim puts_out(old self, self, old out, out)
+  claim merges_rows(old self, self, old out, out)
   claim @differs_only_on(old self, id)
   claim @activity_of(id) == (old self).activity_of(id).enter(callee, @now, is_named)
   claim every barrier: Barrier {
@@ -363,7 +368,7 @@ inline fn Scheduler.exit(
   edit out: List<Row>,
 ) {
   proved require id != :cpu
-  claim puts_out(old self, self, old out, out)
+  claim merges_rows(old self, self, old out, out)
   claim @differs_only_on(old self, id)
   claim @activity_of(id) == (old self).activity_of(id).exit(callee, @since, @now)
   claim every barrier: Barrier {
@@ -375,7 +380,7 @@ inline fn Scheduler.exit(
 
 fn Scheduler.miss(edit self, id: TrackId, edit out: List<Row>) {
   proved require id != :cpu
-  claim puts_out(old self, self, old out, out)
+  claim merges_rows(old self, self, old out, out)
   claim every other: TrackId { @activity_of(other) == (old self).activity_of(other) }
 
   @track(id).miss(edit out)
@@ -383,7 +388,7 @@ fn Scheduler.miss(edit self, id: TrackId, edit out: List<Row>) {
 
 fn Scheduler.cut_off(edit self, id: TrackId, edit out: List<Row>) {
   proved require id != :cpu
-  claim puts_out(old self, self, old out, out)
+  claim merges_rows(old self, self, old out, out)
   claim @changes_only(old self, id) and @differs_only_on(old self, id)
   claim if (old @in_use).has(id) { @in_use == old @in_use }
   claim @activity_of(id) == (old self).activity_of(id).cut_off(@now)
@@ -393,7 +398,7 @@ fn Scheduler.cut_off(edit self, id: TrackId, edit out: List<Row>) {
 }
 
 fn Scheduler.switch_to(edit self, task: Name, policy: Policy, edit out: List<Row>) {
-  claim puts_out(old self, self, old out, out)
+  claim merges_rows(old self, self, old out, out)
   claim @differs_only_on(old self, :unknown)
   claim @activity_of(:unknown) == (old self).activity_of(:unknown).cut_off(@now)
   claim every barrier: Barrier {
@@ -410,7 +415,7 @@ fn Scheduler.switch_to(edit self, task: Name, policy: Policy, edit out: List<Row
 
   spec (before, out_before) = (self, out)
   @cpu.switch_to(task, @now, policy, edit out)
-  proof cpu_puts_out(before, self, out_before, out)
+  proof merges_cpu_rows(before, self, out_before, out)
   @add_track(:task(task))  // Even a task that runs for no time has a total.
 }
 
@@ -424,20 +429,20 @@ inline fn Scheduler.add_track(edit self, id: TrackId) {
 
 // Ends the turn at a gap, or at the end of the trace.
 fn Scheduler.cut_off_turn(edit self, edit out: List<Row>) {
-  claim puts_out(old self, self, old out, out)
+  claim merges_rows(old self, self, old out, out)
   claim @differs_only_on(old self, :unknown)
   claim @activity_of(:unknown) == (old self).activity_of(:unknown).cut_off(@now)
 
   if @tracks.has(:unknown) { @cut_off(:unknown, edit out) }
   spec (before, out_before) = (self, out)
   @cpu.cut_off(@now, edit out)
-  proof cpu_puts_out(before, self, out_before, out)
+  proof merges_cpu_rows(before, self, out_before, out)
 }
 
 fn Scheduler.begin_interrupt(edit self, id: TrackId, policy: Policy, edit out: List<Row>) {
   proved require id is :interrupt(_)
   proved require @has_right_handlers()
-  claim puts_out(old self, self, old out, out)
+  claim merges_rows(old self, self, old out, out)
   claim @interrupts == (old self).processor().outside(id) + [id]
   claim every other: TrackId {
     @activity_of(other)
@@ -464,7 +469,7 @@ fn Scheduler.begin_interrupt(edit self, id: TrackId, policy: Policy, edit out: L
 fn Scheduler.end_interrupt(edit self, id: TrackId, policy: Policy, edit out: List<Row>) {
   proved require id is :interrupt(_)
   proved require @has_right_handlers()
-  claim puts_out(old self, self, old out, out)
+  claim merges_rows(old self, self, old out, out)
   claim @interrupts == (old self).processor().outside(id)
   claim every other: TrackId {
     @activity_of(other)
@@ -493,7 +498,7 @@ fn Scheduler.end_interrupt(edit self, id: TrackId, policy: Policy, edit out: Lis
 
 fn Scheduler.mark_stray_return(edit self, id: TrackId, edit out: List<Row>) {
   proved require id != :cpu
-  claim puts_out(old self, self, old out, out)
+  claim merges_rows(old self, self, old out, out)
   claim @differs_only_on(old self, id)
   claim @activity_of(id) == (old self).activity_of(id).exit_unentered(:handler, @now, @now)
 
@@ -515,7 +520,7 @@ spec fn Scheduler.has_abandoned(self, before: Scheduler) -> Bool {
 
 // Ends the innermost interrupt, whose return the trace doesn't show.
 fn Scheduler.abandon_interrupt(edit self, edit out: List<Row>) {
-  claim puts_out(old self, self, old out, out)
+  claim merges_rows(old self, self, old out, out)
   claim (old @interrupts).last() is some(innermost)
     and @interrupts == (old @interrupts)[..old @interrupts.size - 1]
     and @differs_only_on(old self, innermost)
@@ -528,7 +533,7 @@ fn Scheduler.abandon_interrupt(edit self, edit out: List<Row>) {
 // Nothing is known of the time since the last event, or of who is running after it.
 fn Scheduler.skip_gap(edit self, end: Ticks, lost: Int?, edit out: List<Row>) {
   proved require end >= @now
-  claim puts_out(old self, self, old out, out)
+  claim merges_rows(old self, self, old out, out)
   claim @processor() == Processor { now: end, since: end }
   claim every id: TrackId {
     @activity_of(id) == (old self).activity_of(id).cut_off(old @now)
@@ -541,7 +546,7 @@ fn Scheduler.skip_gap(edit self, end: Ticks, lost: Int?, edit out: List<Row>) {
   ids = copy @in_use
   for i, id in ids {
     invariant @has_ticks_of(old self)
-    invariant puts_out(old self, self, old out, out)
+    invariant merges_rows(old self, self, old out, out)
     invariant @in_use == ids
     invariant @has_cut_off(before, ids[..i])
     invariant every other in ids[..i] { @tracks.get(other) is some(track) and track.is_idle() }
@@ -556,6 +561,6 @@ fn Scheduler.skip_gap(edit self, end: Ticks, lost: Int?, edit out: List<Row>) {
   @interrupts.clear()
   @stretch += 1
   @in_use.clear()
-  prove puts_out(idle, self, out_before, out)
+  prove merges_rows(idle, self, out_before, out)
   prove every id: TrackId { @activity_of(id) == before.activity_of(id).cut_off(old @now) }
 }

@@ -5,7 +5,7 @@
 // kept, so all the waiting runs are written first. That puts the rows in order of their ends.
 import ./activity { Activity, EndedCall, running_ticks, ticks_since }
 import ./policy { Barrier, Policy }
-import ./rows { Call, Callee, Cut, Row, TrackId, are_apart, nest_properly, write }
+import ./rows { Call, Callee, Cut, Row, TrackId, are_apart, nest_properly, puts_out, write }
 import ./rules
 import ./runs { Run, calls_of }
 import ./trace { Ticks }
@@ -166,11 +166,6 @@ spec fn ticks_at_depth(waiting: [Run], depth: Int) -> Int {
   waiting.sum(run => if run.depth == depth { run.summary.ticks } else { 0 })
 }
 
-// Says that `out` got just the rows that were added to `written`.
-spec fn puts_out(before: Track, after: Track, out_before: [Row], out: [Row]) -> Bool {
-  rows.puts_out(before.written, after.written, out_before, out)
-}
-
 pub spec fn Track.since(self) -> Int { @origin.at }
 
 // Says that no call is open, or waiting for its row.
@@ -218,7 +213,7 @@ pub fn Track.run_until(edit self, time: Ticks) {
 }
 
 pub fn Track.enter(edit self, callee: Callee, is_named: Bool, policy: Policy, edit out: List<Row>) {
-  claim puts_out(old self, self, old out, out)
+  claim puts_out(old @written, @written, old out, out)
   claim @activity == (old @activity).enter(callee, @now, is_named)
   claim every barrier: Barrier {
     if policy.covers(barrier) and (old self).avoids(barrier) { @avoids(barrier) }
@@ -244,7 +239,7 @@ pub fn Track.is_in(self, callee: Callee) -> Bool {
 }
 
 pub fn Track.exit(edit self, callee: Callee, policy: Policy, edit out: List<Row>) {
-  claim puts_out(old self, self, old out, out)
+  claim puts_out(old @written, @written, old out, out)
   claim @activity == (old @activity).exit(callee, @since(), @now)
   claim every barrier: Barrier {
     if policy.covers(barrier) and (old self).avoids(barrier) { @avoids(barrier) }
@@ -277,7 +272,7 @@ pub fn Track.exit(edit self, callee: Callee, policy: Policy, edit out: List<Row>
 // Ends a call that was already running at the origin, and so holds all that came since.
 fn Track.exit_earlier_call(edit self, callee: Callee, edit out: List<Row>) {
   proved require @open.is_empty()
-  claim puts_out(old self, self, old out, out)
+  claim puts_out(old @written, @written, old out, out)
   claim @activity == (old @activity).exit_unentered(callee, @since(), @now)
 
   @write_runs(edit out)
@@ -296,7 +291,7 @@ fn Track.exit_earlier_call(edit self, callee: Callee, edit out: List<Row>) {
 
 // Shows an exit whose entry went missing as a call of no length.
 pub fn Track.mark_stray_exit(edit self, callee: Callee, edit out: List<Row>) {
-  claim puts_out(old self, self, old out, out)
+  claim puts_out(old @written, @written, old out, out)
   claim @activity == (old @activity).exit_unentered(callee, @now, @now)
 
   @push_frame(callee, is_named: false)
@@ -306,7 +301,7 @@ pub fn Track.mark_stray_exit(edit self, callee: Callee, edit out: List<Row>) {
 // Marks a missed deadline, and keeps every call that's open.
 pub fn Track.miss(edit self, edit out: List<Row>) {
   claim @kept == old @open.size
-  claim puts_out(old self, self, old out, out)
+  claim puts_out(old @written, @written, old out, out)
 
   @write_runs(edit out)
   write(edit @written, edit out, Row { track: @id, start: @now, end: @now, detail: :miss })
@@ -314,7 +309,7 @@ pub fn Track.miss(edit self, edit out: List<Row>) {
 
 // Ends every open call, because the trace doesn't show the rest of it.
 pub fn Track.cut_off(edit self, edit out: List<Row>) {
-  claim puts_out(old self, self, old out, out)
+  claim puts_out(old @written, @written, old out, out)
   claim @activity == (old @activity).cut_off(@now)
   claim @is_idle()
 
@@ -328,7 +323,7 @@ pub fn Track.cut_off(edit self, edit out: List<Row>) {
 }
 
 pub fn Track.finish(edit self, edit out: List<Row>) {
-  claim puts_out(old self, self, old out, out)
+  claim puts_out(old @written, @written, old out, out)
   claim @activity == (old @activity).cut_off(@now)
   claim rules.account_for(@written, @activity.ended)
   claim rules.add_up_to(@written, old @ticks) and @written.size > old @written.size
@@ -415,7 +410,7 @@ fn pop_run(edit runs: List<Run>, depth: Size) -> Run? {
 // Gives each waiting run its row, which means that every open call has to be kept.
 fn Track.write_runs(edit self, edit out: List<Row>) {
   claim @runs.is_empty() and @kept == @open.size and @open == old @open
-  claim puts_out(old self, self, old out, out)
+  claim puts_out(old @written, @written, old out, out)
   claim every barrier: Barrier {
     if (old self).has_folded_outside(barrier) { @avoids(barrier) }
   }
@@ -427,14 +422,14 @@ fn Track.write_runs(edit self, edit out: List<Row>) {
 fn Track.write_runs_to(edit self, depth: Size, edit out: List<Row>) {
   proved require @kept <= depth <= @open.size
   claim @kept == depth and every run in @runs { run.depth > depth }
-  claim puts_out(old self, self, old out, out)
+  claim puts_out(old @written, @written, old out, out)
   claim every barrier: Barrier {
     if depth == @open.size and (old self).has_folded_outside(barrier) { @avoids(barrier) }
   }
 
   count = @runs.find_where(run => run.depth > depth) else @runs.size
   for i, run in @runs[..count] {
-    invariant puts_out(old self, self, old out, out)
+    invariant puts_out(old @written, @written, old out, out)
     invariant @written == old @written + @runs[..i].map(each_run => each_run.row(@id))
     invariant rules.account_for(
       @written,
@@ -457,7 +452,7 @@ fn Track.write_runs_to(edit self, depth: Size, edit out: List<Row>) {
 
 // Ends the innermost call, and gives it a row of its own.
 fn Track.write_call(edit self, cut: Cut?, edit out: List<Row>) {
-  claim puts_out(old self, self, old out, out)
+  claim puts_out(old @written, @written, old out, out)
   claim @activity == (old @activity).end_innermost(@now, cut)
   claim every barrier: Barrier {
     if (old self).has_folded_outside(barrier) { @avoids(barrier) }
