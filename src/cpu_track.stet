@@ -2,7 +2,7 @@
 //
 // A turn is judged when it ends. A brief one joins the run before it, which waits here until a turn
 // comes that can't join it.
-import ./policy { Barrier, Policy }
+import ./policy { Barrier, Folding, Policy }
 import ./rows { Row, TrackId, are_apart, gaps_among, nest_properly, write }
 import ./rules
 import ./trace { Name, Ticks }
@@ -48,12 +48,14 @@ pub type CpuTrack {
     }
   }
 
-// Says that a barrier blocks no run of turns, whether it's written or waiting.
-pub spec fn CpuTrack.avoids(self, barrier: Barrier) -> Bool {
-  claim if barrier.is_window_after(@turn.start) { result }
+pub CpuTrack is Folding {
+  // Says that a barrier blocks no run of turns, whether it's written or waiting.
+  spec fn avoids(self, barrier: Barrier) -> Bool {
+    claim if barrier.is_window_after(@turn.start) { result }
 
-  rules.fold_nothing_at(@written, barrier)
-    and if @run is some(run) { not barrier.blocks(run.start, run.end) }
+    rules.fold_nothing_at(@written, barrier)
+      and if @run is some(run) { not barrier.blocks(run.start, run.end) }
+  }
 }
 
 // A task's ticks so far, whether they're written, waiting in the run or in this turn.
@@ -83,10 +85,7 @@ pub fn CpuTrack.run_for(edit self, ticks: Ticks) {
 pub fn CpuTrack.switch_to(edit self, task: Name, now: Ticks, policy: Policy, edit out: List<Row>) {
   proved require @turn.start + @turn.ticks <= now
   claim rows.puts_out(old @written, @written, old out, out)
-  claim every barrier: Barrier {
-    if policy.covers(barrier) and (old self).avoids(barrier) { @avoids(barrier) }
-  }
-
+  claim policy.is_obeyed(old self, self)
   claim every name: Name {
     @count_of(name) == (old self).count_of(name) + if name == task { 1 } else { 0 }
   }

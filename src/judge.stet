@@ -1,6 +1,6 @@
 // Takes the events that leave the rolling buffer. Its claims say how the scheduler stands to all
 // the events and rows so far, which only holds between one event and the next.
-import ./policy { Barrier, Limits, Policy }
+import ./policy { Barrier, Folding, Limits, Policy }
 import ./replay { activity_after, gaps_in, processor_after, start_of }
 import ./rows { Row, TrackId, on_track }
 import ./rules
@@ -39,10 +39,12 @@ pub spec fn Judge.events(self) -> [Event] {
   if @scheduler is some(started) { started.applied } else { [] }
 }
 
-pub spec fn Judge.avoids(self, barrier: Barrier) -> Bool {
-  claim if barrier is :window(window) and @is_before(window.start) { result }
+pub Judge is Folding {
+  spec fn avoids(self, barrier: Barrier) -> Bool {
+    claim if barrier is :window(window) and @is_before(window.start) { result }
 
-  if @scheduler is some(started) { started.avoids(barrier) }
+    if @scheduler is some(started) { started.avoids(barrier) }
+  }
 }
 
 pub spec fn Judge.is_before(self, time: Int) -> Bool {
@@ -54,10 +56,7 @@ pub fn Judge.new() -> Judge { Judge {} }
 pub inline fn Judge.apply(edit self, event: Event, policy: Policy, edit out: List<Row>) {
   claim @events() == (old self).events() + [event]
   claim rows.puts_out(old @written, @written, old out, out)
-  claim every barrier: Barrier {
-    if policy.covers(barrier) and (old self).avoids(barrier) { @avoids(barrier) }
-  }
-
+  claim policy.is_obeyed(old self, self)
   claim @is_before(event.at + 1)
 
   // This shortens the search for the claim about gaps.

@@ -67,3 +67,16 @@ pub spec fn Policy.covers(self, barrier: Barrier) -> Bool {
     :slow(ticks) => @limits.brief <= ticks
   }
 }
+
+// Whatever folds calls or turns, or holds tracks that do.
+pub trait Folding {
+  // Says that it has folded nothing that the barrier blocks.
+  spec avoids(self, barrier: Barrier) -> Bool
+}
+
+// Says that a step folded nothing at any barrier that the policy covers.
+pub spec fn Policy.is_obeyed<T: Folding>(self, before: T, after: T) -> Bool {
+  every barrier: Barrier {
+    if @covers(barrier) and before.avoids(barrier) { after.avoids(barrier) }
+  }
+}

@@ -1,7 +1,7 @@
 // Follows who has the processor, and hands each event and each tick to that one's track.
 import ./activity { Activity, running_ticks }
 import ./cpu_track { CpuTrack }
-import ./policy { Barrier, Policy }
+import ./policy { Barrier, Folding, Policy }
 import ./replay { Processor }
 import ./rows { Callee, Row, TrackId, are_apart, on_track }
 import ./rules
@@ -80,12 +80,14 @@ pub type Scheduler {
     }
   }
 
-pub spec fn Scheduler.avoids(self, barrier: Barrier) -> Bool {
-  opaque
+pub Scheduler is Folding {
+  spec fn avoids(self, barrier: Barrier) -> Bool {
+    opaque
 
-  claim if barrier.is_window_after(@now) { result }
+    claim if barrier.is_window_after(@now) { result }
 
-  @cpu.avoids(barrier) and every _, track in @tracks { track.avoids(barrier) }
+    @cpu.avoids(barrier) and every _, track in @tracks { track.avoids(barrier) }
+  }
 }
 
 pub spec fn Scheduler.processor(self) -> Processor {
@@ -170,9 +172,7 @@ pub fn Scheduler.apply(edit self, event: Event, policy: Policy, edit out: List<R
   claim @applied == old @applied + [event]
   claim @adds_turn_of(old self, event)
   claim merges_rows(old self, self, old out, out)
-  claim every barrier: Barrier {
-    if policy.covers(barrier) and (old self).avoids(barrier) { @avoids(barrier) }
-  }
+  claim policy.is_obeyed(old self, self)
 
   // It does what the event means.
   claim @processor() == (old self).processor().after(event)
@@ -217,9 +217,7 @@ inline fn Scheduler.act(edit self, event: Event, policy: Policy, edit out: List<
     @activity_of(id) == replay.act((old self).activity_of(id), id, (old self).processor(), event)
   }
 
-  claim every barrier: Barrier {
-    if policy.covers(barrier) and (old self).avoids(barrier) { @avoids(barrier) }
-  }
+  claim policy.is_obeyed(old self, self)
 
   match event.action {
     :enter(name, is_named) => @enter(@running(), :function(name), is_named, policy, edit out)
@@ -353,9 +351,7 @@ inline fn Scheduler.enter(
   claim merges_rows(old self, self, old out, out)
   claim @differs_only_on(old self, id)
   claim @activity_of(id) == (old self).activity_of(id).enter(callee, @now, is_named)
-  claim every barrier: Barrier {
-    if policy.covers(barrier) and (old self).avoids(barrier) { @avoids(barrier) }
-  }
+  claim policy.is_obeyed(old self, self)
 
   @track(id).enter(callee, is_named, policy, edit out)
 }
@@ -371,9 +367,7 @@ inline fn Scheduler.exit(
   claim merges_rows(old self, self, old out, out)
   claim @differs_only_on(old self, id)
   claim @activity_of(id) == (old self).activity_of(id).exit(callee, @since, @now)
-  claim every barrier: Barrier {
-    if policy.covers(barrier) and (old self).avoids(barrier) { @avoids(barrier) }
-  }
+  claim policy.is_obeyed(old self, self)
 
   @track(id).exit(callee, policy, edit out)
 }
@@ -401,10 +395,7 @@ fn Scheduler.switch_to(edit self, task: Name, policy: Policy, edit out: List<Row
   claim merges_rows(old self, self, old out, out)
   claim @differs_only_on(old self, :unknown)
   claim @activity_of(:unknown) == (old self).activity_of(:unknown).cut_off(@now)
-  claim every barrier: Barrier {
-    if policy.covers(barrier) and (old self).avoids(barrier) { @avoids(barrier) }
-  }
-
+  claim policy.is_obeyed(old self, self)
   claim every name: Name {
     @cpu.count_of(name) == (old self).cpu.count_of(name) + if name == task { 1 } else { 0 }
   }
@@ -449,9 +440,7 @@ fn Scheduler.begin_interrupt(edit self, id: TrackId, policy: Policy, edit out: L
       == replay.after_irq((old self).activity_of(other), other, (old self).processor(), id)
   }
 
-  claim every barrier: Barrier {
-    if policy.covers(barrier) and (old self).avoids(barrier) { @avoids(barrier) }
-  }
+  claim policy.is_obeyed(old self, self)
 
   // An interrupt can't interrupt itself, so its last return must be missing from the trace.
   while @is_handling(id) {
@@ -476,9 +465,7 @@ fn Scheduler.end_interrupt(edit self, id: TrackId, policy: Policy, edit out: Lis
       == replay.after_iret((old self).activity_of(other), other, (old self).processor(), id)
   }
 
-  claim every barrier: Barrier {
-    if policy.covers(barrier) and (old self).avoids(barrier) { @avoids(barrier) }
-  }
+  claim policy.is_obeyed(old self, self)
 
   if not @is_handling(id) {
     prove not @interrupts.has(id)

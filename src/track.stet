@@ -4,7 +4,7 @@
 // here, as the caller may be folded too. Once something inside a call has a row, that call is
 // kept, so all the waiting runs are written first. That puts the rows in order of their ends.
 import ./activity { Activity, EndedCall, running_ticks, ticks_since }
-import ./policy { Barrier, Policy }
+import ./policy { Barrier, Folding, Policy }
 import ./rows { Call, Callee, Cut, Row, TrackId, are_apart, nest_properly, puts_out, write }
 import ./rules
 import ./runs { Run, calls_of }
@@ -149,13 +149,15 @@ spec fn Track.has_folded_outside(self, barrier: Barrier) -> Bool {
     and if barrier is :slow(ticks) { rules.shows_slow_calls(@written, @activity.ended, ticks) }
 }
 
-// Says too that no run would reach across a window if an open call joined it.
-pub spec fn Track.avoids(self, barrier: Barrier) -> Bool {
-  claim if barrier.is_window_after(@now) { result }
+pub Track is Folding {
+  // Says too that no run would reach across a window if an open call joined it.
+  spec fn avoids(self, barrier: Barrier) -> Bool {
+    claim if barrier.is_window_after(@now) { result }
 
-  @has_folded_outside(barrier) and every run in @runs {
-    if @open.get(run.depth) is some(next) and barrier is :window(_) {
-      not barrier.blocks(run.start, next.start)
+    @has_folded_outside(barrier) and every run in @runs {
+      if @open.get(run.depth) is some(next) and barrier is :window(_) {
+        not barrier.blocks(run.start, next.start)
+      }
     }
   }
 }
@@ -215,9 +217,7 @@ pub fn Track.run_until(edit self, time: Ticks) {
 pub fn Track.enter(edit self, callee: Callee, is_named: Bool, policy: Policy, edit out: List<Row>) {
   claim puts_out(old @written, @written, old out, out)
   claim @activity == (old @activity).enter(callee, @now, is_named)
-  claim every barrier: Barrier {
-    if policy.covers(barrier) and (old self).avoids(barrier) { @avoids(barrier) }
-  }
+  claim policy.is_obeyed(old self, self)
 
   // A run ends at a window, even one in which this track made no calls.
   if @runs.last() is some(run) and policy.has_window_since(run.start) { @write_runs(edit out) }
@@ -241,9 +241,7 @@ pub fn Track.is_in(self, callee: Callee) -> Bool {
 pub fn Track.exit(edit self, callee: Callee, policy: Policy, edit out: List<Row>) {
   claim puts_out(old @written, @written, old out, out)
   claim @activity == (old @activity).exit(callee, @since(), @now)
-  claim every barrier: Barrier {
-    if policy.covers(barrier) and (old self).avoids(barrier) { @avoids(barrier) }
-  }
+  claim policy.is_obeyed(old self, self)
 
   if @is_in(callee) {
     // Calls inside it that haven't exited were left by a long jump or an exception.
