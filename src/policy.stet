@@ -33,7 +33,7 @@ pub spec fn Barrier.is_window_after(self, time: Int) -> Bool {
   self is :window(window) and time < window.start
 }
 
-// What's known when an event is judged.
+// What's known when an event leaves the buffer.
 pub data Policy {
   limits: Limits,
   last_miss: Ticks? = none,  // the latest whose window has opened, so it may be still to come
@@ -43,7 +43,7 @@ pub fn Policy.is_brief(self, ticks: Ticks) -> Bool { ticks < @limits.brief }
 
 pub fn Policy.is_brief_turn(self, ticks: Ticks) -> Bool { ticks < @limits.turns }
 
-// Says whether any window touches the time from `start` to the event that's being judged.
+// Says whether any window touches the time from `start` to the event that's leaving the buffer.
 pub fn Policy.has_window_since(self, start: Ticks) -> Bool {
   @last_miss is some(miss) and start - miss <= @limits.after
 }

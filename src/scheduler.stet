@@ -98,7 +98,7 @@ pub spec fn Scheduler.activity_of(self, id: TrackId) -> Activity {
   if @tracks.get(id) is some(track) { track.activity } else { Activity {} }
 }
 
-// This only holds between events, so it's a Judge that claims it.
+// This only holds between events, so it's a Feeder that claims it.
 pub spec fn Scheduler.has_right_handlers(self) -> Bool {
   every id: TrackId { replay.has_right_handler(@activity_of(id), id, @processor()) }
 }

@@ -1,9 +1,9 @@
 // Takes a trace's events in order, and gives out the thinned trace's rows.
 //
 // Each event waits in a rolling buffer until the trace is more than `before` ticks past it. So by
-// the time it's judged, every missed deadline that it could lead up to has been seen. Events leave
-// it one at a time, so that their rows can be printed and needn't pile up.
-import ./judge { Judge }
+// the time it leaves, every missed deadline that it could lead up to has been seen. Events leave
+// one at a time, so that their rows can be printed and needn't pile up.
+import ./feeder { Feeder }
 import ./policy { Barrier, Limits, Policy }
 import ./rows { Row }
 import ./rules
@@ -13,34 +13,34 @@ pub type Thinner {
   policy: Policy,
   reached: Ticks? = 0,  // how far the trace has got, or none once it has ended
   waiting: Deque<Event> = Deque(),
-  judge: Judge = Judge(),
+  feeder: Feeder = Feeder(),
 }
-  claim keeps_windows(@judge, @policy, @events())
+  claim keeps_windows(@feeder, @policy, @events())
   claim every edge: Int {
-    if @policy.limits.is_edge(edge) { @judge.avoids(:edge(edge)) }
+    if @policy.limits.is_edge(edge) { @feeder.avoids(:edge(edge)) }
   }
-  claim @judge.avoids(:slow(@policy.limits.brief))
+  claim @feeder.avoids(:slow(@policy.limits.brief))
 
-  // Whatever has been judged is too early for the window of any miss that's still to come.
+  // Whatever has left the buffer is too early for the window of any miss that's still to come.
   claim if @reached is some(time) {
-    @judge.is_before(time - @policy.limits.before) and (@policy.last_miss else 0) <= time
+    @feeder.is_before(time - @policy.limits.before) and (@policy.last_miss else 0) <= time
   }
 
 // Says that no missed deadline's window has had anything folded in it, or will have.
-spec fn keeps_windows(judge: Judge, policy: Policy, events: [Event]) -> Bool {
+spec fn keeps_windows(feeder: Feeder, policy: Policy, events: [Event]) -> Bool {
   every event in events {
     window = Barrier.window(policy.limits.window(event.at))
-    if event.action is :miss(_) { judge.avoids(window) and policy.covers(window) }
+    if event.action is :miss(_) { feeder.avoids(window) and policy.covers(window) }
   }
 }
 
 pub spec fn Thinner.limits(self) -> Limits { @policy.limits }
 
-// The events that have been judged, followed by those that are waiting.
-pub spec fn Thinner.events(self) -> [Event] { @judge.events() + @waiting.items() }
+// The events that have left the buffer, followed by those that are waiting.
+pub spec fn Thinner.events(self) -> [Event] { @feeder.events() + @waiting.items() }
 
 // Every row that has been put out.
-pub spec fn Thinner.written(self) -> [Row] { @judge.written }
+pub spec fn Thinner.written(self) -> [Row] { @feeder.written }
 
 pub fn Thinner.new(limits: Limits) -> Thinner {
   claim result.limits() == limits and result.events().is_empty() and result.written().is_empty()
@@ -48,21 +48,21 @@ pub fn Thinner.new(limits: Limits) -> Thinner {
   Thinner { policy: Policy { limits } }
 }
 
-// Judges the oldest event, or returns false if it still has to wait. `next` is the time of the next
-// event, or none if there are no more. Call it until it returns false, before `add` or `finish`.
+// Hands on the oldest event, or returns false if it still has to wait. `next` is the next event's
+// time, or none if there are no more. Call it until it returns false, before `add` or `finish`.
 pub fn Thinner.release(edit self, next: Ticks?, edit out: List<Row>) -> Bool {
   require if next is some(time) { @reached is some(earlier) and earlier <= time }
   claim @limits() == (old self).limits() and @events() == (old self).events()
   claim rows.puts_out((old self).written(), @written(), old out, out)
 
-  // It judges one event at a time, and only stops when `add` or `finish` can be called.
+  // It releases one event at a time, and only stops when `add` or `finish` can be called.
   claim @waiting.size == old @waiting.size - if result { 1 } else { 0 }
   claim @reached == next and (result or @due() is none)
 
   @reached = next
   oldest = @due() else return false
   _ = @waiting.pop_front()
-  @judge.apply(oldest, @policy, edit out)
+  @feeder.apply(oldest, @policy, edit out)
   true
 }
 
@@ -74,7 +74,7 @@ fn Thinner.due(self) -> Event? {
 }
 
 pub fn Thinner.add(edit self, event: Event) {
-  // An event that was due would be judged as if it were in this one's window.
+  // An event that was due would be treated as if it were in this one's window.
   proved require @reached == event.at and @due() is none
   claim @limits() == (old self).limits() and @written() == (old self).written()
 
@@ -91,6 +91,6 @@ pub fn Thinner.finish(take self, edit out: List<Row>) {
   claim (old out).is_prefix_of(out)
     and rules.all_hold(@events(), @limits(), @written() + out[old out.size..])
 
-  Thinner { policy, judge, .. } = take self
-  judge.finish(proof_only(policy.limits), edit out)
+  Thinner { policy, feeder, .. } = take self
+  feeder.finish(proof_only(policy.limits), edit out)
 }

@@ -1,5 +1,5 @@
-// Takes the events that leave the rolling buffer. Its claims say how the scheduler stands to all
-// the events and rows so far, which only holds between one event and the next.
+// Starts the scheduler, and feeds it the events that leave the rolling buffer. Its claims say how
+// the scheduler stands to all the events and rows so far, which only holds between two events.
 import ./policy { Barrier, Folding, Limits, Policy }
 import ./replay { activity_after, gaps_in, processor_after, start_of }
 import ./rows { Row, TrackId, on_track }
@@ -7,7 +7,7 @@ import ./rules
 import ./scheduler { Scheduler }
 import ./trace { Event, Name }
 
-pub type Judge {
+pub type Feeder {
   scheduler: Scheduler? = none,  // it starts at the first event
 
   // Every row that has been put out.
@@ -35,11 +35,11 @@ pub type Judge {
     }
   }
 
-pub spec fn Judge.events(self) -> [Event] {
+pub spec fn Feeder.events(self) -> [Event] {
   if @scheduler is some(started) { started.applied } else { [] }
 }
 
-pub Judge is Folding {
+pub Feeder is Folding {
   spec fn avoids(self, barrier: Barrier) -> Bool {
     claim if barrier is :window(window) and @is_before(window.start) { result }
 
@@ -47,13 +47,13 @@ pub Judge is Folding {
   }
 }
 
-pub spec fn Judge.is_before(self, time: Int) -> Bool {
+pub spec fn Feeder.is_before(self, time: Int) -> Bool {
   if @scheduler is some(started) { started.processor().now < time }
 }
 
-pub fn Judge.new() -> Judge { Judge {} }
+pub fn Feeder.new() -> Feeder { Feeder {} }
 
-pub inline fn Judge.apply(edit self, event: Event, policy: Policy, edit out: List<Row>) {
+pub inline fn Feeder.apply(edit self, event: Event, policy: Policy, edit out: List<Row>) {
   claim @events() == (old self).events() + [event]
   claim rows.puts_out(old @written, @written, old out, out)
   claim policy.is_obeyed(old self, self)
@@ -69,7 +69,7 @@ pub inline fn Judge.apply(edit self, event: Event, policy: Policy, edit out: Lis
   @written = proof_only(@written + out[first_new..])
 }
 
-pub fn Judge.finish(take self, limits: ProofOnly<Limits>, edit out: List<Row>) {
+pub fn Feeder.finish(take self, limits: ProofOnly<Limits>, edit out: List<Row>) {
   proved require every event in @events() {
     if event.action is :miss(_) { @avoids(:window(limits.window(event.at))) }
   }
