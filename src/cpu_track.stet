@@ -103,10 +103,7 @@ pub fn CpuTrack.switch_to(edit self, task: Name, now: Ticks, policy: Policy, edi
 
 // Says whether the turn would be folded if a switch ended it now.
 fn CpuTrack.can_fold(self, now: Ticks, policy: Policy) -> Bool {
-  policy.is_brief_turn(@turn.ticks)
-    and @turn.task != :unknown
-    and not policy.has_window_since(@turn.start)
-    and not policy.has_edge_between(@turn.start, now)
+  policy.may_fold_turn(@turn.start, now, @turn.ticks) and @turn.task != :unknown
 }
 
 // Gives the turn a row of its own. The task is then unknown.

@@ -1,8 +1,15 @@
-// Decides which calls and turns may be folded.
+// Says which calls and turns the options allow to be folded. A track asks as each one ends, and may
+// still keep it for a reason of its own, such as that it's cut.
+//
+// `--fold` brings two terms, and all the code uses them in these senses:
+// - A call is *named* if `--fold` names its function. The parser looks that up.
+// - A call is *routine* if it's named, or is inside a named call on the same track. It may then be
+//   folded however long it runs.
 import ./activity { Period }
 import ./trace { Ticks }
 
-// Each missed deadline has a window around it, in which nothing is folded.
+// The options that are lengths of time. They say which calls and turns are brief, and where nothing
+// is folded: in the window around each missed deadline, and across each edge.
 pub data Limits {
   brief: Ticks,   // a call is brief if it runs for fewer ticks than this
   before: Ticks,  // how long before a miss its window opens
@@ -39,9 +46,24 @@ pub data Policy {
   last_miss: Ticks? = none,  // the latest whose window has opened, so it may be still to come
 }
 
-pub fn Policy.is_brief(self, ticks: Ticks) -> Bool { ticks < @limits.brief }
+// `ticks` is the call's running time, and `end` is the time of the event that's leaving the buffer.
+pub fn Policy.may_fold_call(
+  self,
+  start: Ticks,
+  end: Ticks,
+  ticks: Ticks,
+  is_routine: Bool,
+) -> Bool {
+  (is_routine or ticks < @limits.brief) and @is_clear(start, end)
+}
 
-pub fn Policy.is_brief_turn(self, ticks: Ticks) -> Bool { ticks < @limits.turns }
+pub fn Policy.may_fold_turn(self, start: Ticks, end: Ticks, ticks: Ticks) -> Bool {
+  ticks < @limits.turns and @is_clear(start, end)
+}
+
+fn Policy.is_clear(self, start: Ticks, end: Ticks) -> Bool {
+  not @has_window_since(start) and not @has_edge_between(start, end)
+}
 
 // Says whether any window touches the time from `start` to the event that's leaving the buffer.
 pub fn Policy.has_window_since(self, start: Ticks) -> Bool {

@@ -7,7 +7,7 @@ pub type Ticks = Int where it >= 0
 pub type Name = Size
 
 pub type Action =
-  | enter(function: Name, is_named: Bool)  // says whether `--fold` names the function
+  | enter(function: Name, is_named: Bool)  // named by `--fold` (see policy.stet)
   | exit(Name)
   | switch(Name)
   | irq(Name)
@@ -32,7 +32,7 @@ pub type Names {
 
   // What `--fold` names. Giving these positions in advance would renumber the JSON's tracks.
   fold: Set<List<u8>>,
-  is_in_fold: List<Bool> = [],
+  is_named: List<Bool> = [],  // for each position
 }
 
 pub fn Names.text(self, name: Name) -> Str { @texts[name] }
@@ -47,7 +47,7 @@ fn Names.intern(edit self, bytes: [u8]) -> Name {
   name = @texts.size
   @positions[bytes] = name
   @texts.push(text)
-  @is_in_fold.push(@fold.has(bytes))
+  @is_named.push(@fold.has(bytes))
   name
 }
 
@@ -72,7 +72,7 @@ pub fn Parser.parse(edit self, line: [u8]) -> Event? {
   action: Action = match word {
     "enter" => {
       function = @names.intern(rest)
-      :enter(function, @names.is_in_fold[function])
+      :enter(function, @names.is_named[function])
     }
     "exit" => :exit(@names.intern(rest))
     "switch" => :switch(@names.intern(rest))

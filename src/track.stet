@@ -16,7 +16,7 @@ data Frame {
   start: Ticks,
   ticks_at_start: Ticks,  // the track's `ticks` when it began
   caller_own: Ticks,      // the track's `own` when it began
-  is_routine: Bool,       // `--fold` names its function, or that of a call around it
+  is_routine: Bool,       // see policy.stet
 }
 
 // The start of a stretch, and the track's counts at that time.
@@ -341,9 +341,7 @@ pub fn Track.finish(edit self, edit out: List<Row>) {
 fn Track.can_fold(self, policy: Policy) -> Bool {
   frame = @open[@open.size - 1]
   @open.size > @kept
-    and (frame.is_routine or policy.is_brief(@ticks - frame.ticks_at_start))
-    and not policy.has_window_since(frame.start)
-    and not policy.has_edge_between(frame.start, @now)
+    and policy.may_fold_call(frame.start, @now, @ticks - frame.ticks_at_start, frame.is_routine)
 }
 
 // Says whether the innermost call would take its caller's run across an edge. That isn't known
