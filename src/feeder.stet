@@ -10,10 +10,13 @@ import ./trace { Event, Name }
 pub type Feeder {
   scheduler: Scheduler? = none,  // it starts at the first event
 
+  pub readonly limits: ProofOnly<Limits>,
+
   // Every row that has been put out.
   pub readonly written: ProofOnly<List<Row>> = proof_only([]),
 }
   claim if @scheduler is none { @written.is_empty() }
+  claim if @scheduler is some(started) { started.brief == @limits.brief }
   claim if @scheduler is some(started) {
     every id: TrackId { on_track(@written, id) == started.rows_of(id) }
   }
@@ -51,9 +54,10 @@ pub spec fn Feeder.is_before(self, time: Int) -> Bool {
   if @scheduler is some(started) { started.processor().now < time }
 }
 
-pub fn Feeder.new() -> Feeder { Feeder {} }
+pub fn Feeder.new(limits: ProofOnly<Limits>) -> Feeder { Feeder { limits } }
 
 pub inline fn Feeder.apply(edit self, event: Event, policy: Policy, edit out: List<Row>) {
+  proved require policy.limits == @limits
   claim @events() == (old self).events() + [event]
   claim rows.puts_out(old @written, @written, old out, out)
   claim policy.is_obeyed(old self, self)
@@ -64,25 +68,24 @@ pub inline fn Feeder.apply(edit self, event: Event, policy: Policy, edit out: Li
     == gaps_in(@events()) + replay.gap_before(event, @scheduler?.processor().now else event.at)
 
   spec first_new = out.size
-  if @scheduler is none { @scheduler = Scheduler(event.at) }
+  if @scheduler is none { @scheduler = Scheduler(event.at, proof_only(@limits.brief)) }
   if edit @scheduler is some(started) { started.apply(event, policy, edit out) }
   @written = proof_only(@written + out[first_new..])
 }
 
-pub fn Feeder.finish(take self, limits: ProofOnly<Limits>, edit out: List<Row>) {
+pub fn Feeder.finish(take self, edit out: List<Row>) {
   proved require every event in @events() {
-    if event.action is :miss(_) { @avoids(:window(limits.window(event.at))) }
+    if event.action is :miss(_) { @avoids(:window(@limits.window(event.at))) }
   }
 
   proved require every edge: Int {
-    if limits.is_edge(edge) { @avoids(:edge(edge)) }
+    if @limits.is_edge(edge) { @avoids(:edge(edge)) }
   }
 
-  proved require @avoids(:slow(limits.brief))
   claim (old out).is_prefix_of(out)
-    and rules.all_hold(@events(), limits, @written + out[old out.size..])
+    and rules.all_hold(@events(), @limits, @written + out[old out.size..])
 
-  spec (events, earlier) = (@events(), @written)
+  spec (events, limits, earlier) = (@events(), @limits, @written)
   var started = take @scheduler else return
   started.finish(edit out)
 

@@ -24,15 +24,13 @@ pub spec fn Limits.window(self, miss: Int) -> Period {
 
 pub spec fn Limits.is_edge(self, time: Int) -> Bool { @slice > 0 and time % @slice == 0 }
 
-// Something that keeps a span from being folded. A window or an edge does if it blocks that span.
-// `slow` blocks no stretch of time, but keeps each call that runs so long, unless it's routine.
-pub spec type Barrier = window(Period) | edge(Int) | slow(ticks: Int)
+// A window or an edge. No span is folded if a barrier blocks it.
+pub spec type Barrier = window(Period) | edge(Int)
 
 pub spec fn Barrier.blocks(self, start: Int, end: Int) -> Bool {
   match self {
     :window(window) => window.touches(start, end)
     :edge(edge) => start < edge < end
-    :slow(_) => false
   }
 }
 
@@ -86,7 +84,6 @@ pub spec fn Policy.covers(self, barrier: Barrier) -> Bool {
     :window(window) =>
       @last_miss is some(miss) and window.start <= window.end <= miss + @limits.after
     :edge(edge) => @limits.is_edge(edge)
-    :slow(ticks) => @limits.brief <= ticks
   }
 }
 

@@ -25,13 +25,16 @@ pub type Scheduler {
 
   events_until_trim: Int = min_events_between_trims,
 
+  // `--brief`, which is the same in every policy that it's given.
+  pub readonly brief: ProofOnly<Ticks>,
+
   // Every event so far.
   pub readonly applied: ProofOnly<List<Event>> = proof_only([]),
 }
   claim @since <= @cpu.turn.start <= @now - @cpu.turn.ticks
   claim every id in @interrupts { id is :interrupt(_) }
   claim every id, track in @tracks { track.id == id and id != :cpu }
-  claim every _, track in @tracks { track.now <= @now }
+  claim every _, track in @tracks { track.now <= @now and track.brief == @brief }
   claim every j in 0..@interrupts.size {
     every i in 0..j { @interrupts[i] != @interrupts[j] }
   }
@@ -160,14 +163,15 @@ proof fn merges_cpu_rows(before: Scheduler, after: Scheduler, out_before: [Row],
   claim merges_rows(before, after, out_before, out)
 }
 
-pub fn Scheduler.new(start: Ticks) -> Scheduler {
+pub fn Scheduler.new(start: Ticks, brief: ProofOnly<Ticks>) -> Scheduler {
   claim every barrier: Barrier { result.avoids(barrier) }
 
-  Scheduler { now: start, since: start, cpu: CpuTrack(start) }
+  Scheduler { now: start, since: start, cpu: CpuTrack(start), brief }
 }
 
 pub fn Scheduler.apply(edit self, event: Event, policy: Policy, edit out: List<Row>) {
   require event.at >= @now
+  proved require policy.limits.brief == @brief
   proved require @has_right_handlers()
   claim @applied == old @applied + [event]
   claim @adds_turn_of(old self, event)
@@ -207,6 +211,7 @@ fn Scheduler.trim(edit self) {
 
 // Does what an event says, once any running time before it has been counted.
 inline fn Scheduler.act(edit self, event: Event, policy: Policy, edit out: List<Row>) {
+  proved require policy.limits.brief == @brief
   proved require @has_right_handlers()
   proved require if event.action is :lost(_) { @now <= event.at } else { @now == event.at }
   claim @adds_turn_of(old self, event)
@@ -312,7 +317,7 @@ fn Scheduler.is_handling(self, id: TrackId) -> Bool {
 
 // Returns the track, with its clock brought up to now.
 fn Scheduler.track(edit self, id: TrackId) -> edit Track {
-  edit track = @tracks.get_or_insert_by(id, () => Track(id))
+  edit track = @tracks.get_or_insert_by(id, () => Track(id, @brief))
   if track.stretch != @stretch {
     track.begin_stretch(@stretch, @since, @cpu.gaps)
     @in_use.push(id)
@@ -363,6 +368,7 @@ inline fn Scheduler.exit(
   policy: Policy,
   edit out: List<Row>,
 ) {
+  proved require policy.limits.brief == @brief
   proved require id != :cpu
   claim merges_rows(old self, self, old out, out)
   claim @differs_only_on(old self, id)
@@ -456,6 +462,7 @@ fn Scheduler.begin_interrupt(edit self, id: TrackId, policy: Policy, edit out: L
 }
 
 fn Scheduler.end_interrupt(edit self, id: TrackId, policy: Policy, edit out: List<Row>) {
+  proved require policy.limits.brief == @brief
   proved require id is :interrupt(_)
   proved require @has_right_handlers()
   claim merges_rows(old self, self, old out, out)

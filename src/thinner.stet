@@ -13,13 +13,13 @@ pub type Thinner {
   policy: Policy,
   reached: Ticks? = 0,  // how far the trace has got, or none once it has ended
   waiting: Deque<Event> = Deque(),
-  feeder: Feeder = Feeder(),
+  feeder: Feeder,
 }
+  claim @feeder.limits == @policy.limits
   claim keeps_windows(@feeder, @policy, @events())
   claim every edge: Int {
     if @policy.limits.is_edge(edge) { @feeder.avoids(:edge(edge)) }
   }
-  claim @feeder.avoids(:slow(@policy.limits.brief))
 
   // Whatever has left the buffer is too early for the window of any miss that's still to come.
   claim if @reached is some(time) {
@@ -45,7 +45,7 @@ pub spec fn Thinner.written(self) -> [Row] { @feeder.written }
 pub fn Thinner.new(limits: Limits) -> Thinner {
   claim result.limits() == limits and result.events().is_empty() and result.written().is_empty()
 
-  Thinner { policy: Policy { limits } }
+  Thinner { policy: Policy { limits }, feeder: Feeder(proof_only(limits)) }
 }
 
 // Hands on the oldest event, or returns false if it still has to wait. `next` is the next event's
@@ -91,6 +91,6 @@ pub fn Thinner.finish(take self, edit out: List<Row>) {
   claim (old out).is_prefix_of(out)
     and rules.all_hold(@events(), @limits(), @written() + out[old out.size..])
 
-  Thinner { policy, feeder, .. } = take self
-  feeder.finish(proof_only(policy.limits), edit out)
+  Thinner { feeder, .. } = take self
+  feeder.finish(edit out)
 }

@@ -36,6 +36,9 @@ pub type Track {
   // How many frames each callee has. Without it, every stray exit would search the whole stack.
   open_counts: Map<Callee, Int> = Map(),
 
+  // `--brief`, which is the same in every policy that it's given.
+  pub readonly brief: ProofOnly<Ticks>,
+
   // Every row that this track has put out.
   pub readonly written: ProofOnly<List<Row>> = proof_only([]),
 
@@ -66,6 +69,9 @@ pub type Track {
   // No call is lost or counted twice: each that has ended is in one row, or is waiting for one.
   claim rules.account_for(@written, @reported)
   claim @activity.ended == @reported + @runs.flat_map(run => run.calls)
+
+  // A call that's neither brief nor routine has a row of its own.
+  claim rules.shows_slow_calls(@written, @activity.ended, @brief)
 
   // A call's running time is the track's since it began.
   claim every period in @activity.ran { period.start <= period.end <= @now }
@@ -146,7 +152,6 @@ pub type Track {
 spec fn Track.has_folded_outside(self, barrier: Barrier) -> Bool {
   rules.fold_nothing_at(@written, barrier)
     and every run in @runs { not barrier.blocks(run.start, run.end) }
-    and if barrier is :slow(ticks) { rules.shows_slow_calls(@written, @activity.ended, ticks) }
 }
 
 pub Track is Folding {
@@ -175,7 +180,7 @@ pub spec fn Track.is_idle(self) -> Bool {
   @open.is_empty() and @runs.is_empty() and @activity.open.is_empty()
 }
 
-pub fn Track.new(id: TrackId) -> Track { Track { id } }
+pub fn Track.new(id: TrackId, brief: ProofOnly<Ticks>) -> Track { Track { id, brief } }
 
 // Begins afresh at `since`, which is the start of the trace or the end of the last gap.
 pub fn Track.begin_stretch(edit self, stretch: Int, since: Ticks, gaps: ProofOnly<List<Row>>) {
@@ -239,6 +244,7 @@ pub fn Track.is_in(self, callee: Callee) -> Bool {
 }
 
 pub fn Track.exit(edit self, callee: Callee, policy: Policy, edit out: List<Row>) {
+  proved require policy.limits.brief == @brief
   claim puts_out(old @written, @written, old out, out)
   claim @activity == (old @activity).exit(callee, @since(), @now)
   claim policy.is_obeyed(old self, self)
@@ -357,9 +363,6 @@ fn Track.begins_slice(self, policy: Policy) -> Bool {
 spec fn Track.can_fold_at(self, barrier: Barrier) -> Bool {
   frame = @open.last() else return false
   if barrier is :window(window) { return window.start <= window.end < frame.start }
-  if barrier is :slow(ticks) {
-    return frame.is_routine or @ticks - frame.ticks_at_start < ticks
-  }
 
   not barrier.blocks(frame.start, @now) and every run in @runs {
     run.depth != @open.size - 1 or not barrier.blocks(run.start, @now)
@@ -369,6 +372,8 @@ spec fn Track.can_fold_at(self, barrier: Barrier) -> Bool {
 // Ends the innermost call, and adds it, with all the calls that it made, to its caller's run.
 fn Track.fold_call(edit self) {
   proved require @open.size > @kept
+  proved require @open.last() is some(innermost)
+    and (innermost.is_routine or @ticks - innermost.ticks_at_start < @brief)
   claim @activity == (old @activity).end_innermost(@now, none)
   claim every barrier: Barrier {
     if (old self).can_fold_at(barrier) and (old self).avoids(barrier) { @avoids(barrier) }
