@@ -51,11 +51,11 @@ pub fn Run.of_call(
   Run { depth, start, end, summary, calls: proof_only(calls_of(inner) + [call]) }
 }
 
-pub spec fn calls_of(run: Run?) -> [EndedCall] {
+spec fn calls_of(run: Run?) -> [EndedCall] {
   if run is some(known) { known.calls } else { [] }
 }
 
-pub fn Run.followed_by(self, next: Run) -> Run {
+fn Run.followed_by(self, next: Run) -> Run {
   proved require next.depth == @depth and @start <= next.start and @end <= next.end
 
   summary = Summary {
@@ -76,4 +76,42 @@ pub fn Run.followed_by(self, next: Run) -> Run {
 
 pub fn Run.row(self, track: TrackId) -> Row {
   Row { track, start: @start, end: @end, detail: :summary(@summary) }
+}
+
+// The rest is about a track's waiting runs, which have the deepest last.
+
+pub spec fn calls_in(waiting: [Run]) -> [EndedCall] { waiting.flat_map(run => run.calls) }
+
+pub spec fn ticks_in(waiting: [Run]) -> Int { waiting.sum(run => run.summary.ticks) }
+
+pub spec fn ticks_at_depth(waiting: [Run], depth: Int) -> Int {
+  claim if every run in waiting { run.depth != depth } { result == 0 }
+
+  waiting.sum(run => if run.depth == depth { run.summary.ticks } else { 0 })
+}
+
+// Says that `more` has the calls and the ticks of `fewer`, and those of one more run.
+spec fn adds_run(fewer: [Run], more: [Run], run: Run) -> Bool {
+  calls_in(more) == calls_in(fewer) + run.calls
+    and ticks_in(more) == ticks_in(fewer) + run.summary.ticks
+    and every depth: Int {
+      added = if depth == run.depth { run.summary.ticks } else { 0 }
+      ticks_at_depth(more, depth) == ticks_at_depth(fewer, depth) + added
+    }
+}
+
+// Takes the last run, if it's at this depth.
+pub fn pop_run(edit waiting: List<Run>, depth: Size) -> Run? {
+  claim if result is some(run) { adds_run(waiting, old waiting, run) }
+
+  if waiting.last()?.depth == depth { waiting.pop() } else { none }
+}
+
+// Joins a run to the last one if that's at the same depth, and otherwise puts it last.
+pub fn push_run(edit waiting: List<Run>, take run: Run) {
+  proved require if waiting.last() is some(last) { last.start <= run.start and last.end <= run.end }
+  claim adds_run(old waiting, waiting, run)
+
+  joined = if pop_run(edit waiting, run.depth) is some(last) { last.followed_by(run) } else { run }
+  waiting.push(joined)
 }

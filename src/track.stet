@@ -7,7 +7,7 @@ import ./activity { Activity, EndedCall, running_ticks, ticks_since }
 import ./policy { Barrier, Folding, Policy }
 import ./rows { Call, Callee, Cut, Row, TrackId, are_apart, nest_properly, puts_out, write }
 import ./rules
-import ./runs { Run, calls_of }
+import ./runs { Run, calls_in, pop_run, push_run, ticks_at_depth, ticks_in }
 import ./trace { Ticks }
 
 // A call that hasn't ended yet.
@@ -68,7 +68,7 @@ pub type Track {
 
   // No call is lost or counted twice: each that has ended is in one row, or is waiting for one.
   claim rules.account_for(@written, @reported)
-  claim @activity.ended == @reported + @runs.flat_map(run => run.calls)
+  claim @activity.ended == @reported + calls_in(@runs)
 
   // A call that's neither brief nor routine has a row of its own.
   claim rules.shows_slow_calls(@written, @activity.ended, @brief)
@@ -94,7 +94,7 @@ pub type Track {
   // No tick is lost or counted twice: each is in one row, or is waiting for one.
   claim @ticks
     == @written.sum(row => row.own_ticks())
-      + @runs.sum(run => run.summary.ticks)
+      + ticks_in(@runs)
       + @open.sum(frame => frame.caller_own)
       + @own
 
@@ -165,12 +165,6 @@ pub Track is Folding {
       }
     }
   }
-}
-
-spec fn ticks_at_depth(waiting: [Run], depth: Int) -> Int {
-  claim if every run in waiting { run.depth != depth } { result == 0 }
-
-  waiting.sum(run => if run.depth == depth { run.summary.ticks } else { 0 })
 }
 
 pub spec fn Track.since(self) -> Int { @origin.at }
@@ -380,32 +374,18 @@ fn Track.fold_call(edit self) {
   }
 
   inner = pop_run(edit @runs, @open.size)
-  prove ticks_at_depth(old @runs, @open.size) == (inner?.summary.ticks else 0)
   frame = @open.pop() else panic("a call is open")
   count_down(edit @open_counts, frame.callee)
   own = replace(edit @own, frame.caller_own)
   @activity = proof_only(@activity.end_innermost(@now, none))
 
   call: ProofOnly<EndedCall> = proof_only(@activity.ended[@activity.ended.size - 1])
-  var run = Run.of_call(frame.callee, @open.size, frame.start, @now, own, inner, call)
-  prove @activity.ended == @reported + @runs.flat_map(each_run => each_run.calls) + run.calls
-  if pop_run(edit @runs, @open.size) is some(earlier) { run = earlier.followed_by(run) }
-  prove @activity.ended == @reported + @runs.flat_map(each_run => each_run.calls) + run.calls
-  @runs.push(run)
-  prove ticks_at_depth(@runs, @open.size) == ticks_at_depth(old @runs, @open.size) + call.ticks
-  prove every depth in 0..@open.size {
-    ticks_at_depth(@runs, depth) == ticks_at_depth(old @runs, depth)
-  }
+  run = Run.of_call(frame.callee, @open.size, frame.start, @now, own, inner, call)
+  push_run(edit @runs, run)
 }
 
 fn count_down(edit counts: Map<Callee, Int>, callee: Callee) {
   if counts[callee] == 1 { counts.swap_remove(callee) } else { counts[callee] -= 1 }
-}
-
-fn pop_run(edit runs: List<Run>, depth: Size) -> Run? {
-  claim (old runs).flat_map(run => run.calls) == runs.flat_map(run => run.calls) + calls_of(result)
-
-  if runs.last()?.depth == depth { runs.pop() } else { none }
 }
 
 // Gives each waiting run its row, which means that every open call has to be kept.
@@ -432,21 +412,13 @@ fn Track.write_runs_to(edit self, depth: Size, edit out: List<Row>) {
   for i, run in @runs[..count] {
     invariant puts_out(old @written, @written, old out, out)
     invariant @written == old @written + @runs[..i].map(each_run => each_run.row(@id))
-    invariant rules.account_for(
-      @written,
-      @reported + @runs[..i].flat_map(each_run => each_run.calls),
-    )
+    invariant rules.account_for(@written, @reported + calls_in(@runs[..i]))
 
-    proof rules.one_more_row(
-      @written,
-      @reported + @runs[..i].flat_map(each_run => each_run.calls),
-      run.row(@id),
-      run.calls,
-    )
+    proof rules.one_more_row(@written, @reported + calls_in(@runs[..i]), run.row(@id), run.calls)
     write(edit @written, edit out, run.row(@id))
   }
 
-  @reported = proof_only(@reported + @runs[..count].flat_map(run => run.calls))
+  @reported = proof_only(@reported + calls_in(@runs[..count]))
   @runs.remove_range(0, count)
   @kept = depth
 }
