@@ -34,7 +34,7 @@ pub type Scheduler {
   claim @since <= @cpu.turn.start <= @now - @cpu.turn.ticks
   claim every id in @interrupts { id is :interrupt(_) }
   claim every id, track in @tracks { track.id == id and id != :cpu }
-  claim every _, track in @tracks { track.now <= @now and track.brief == @brief }
+  claim every _, track in @tracks { track.stack.now <= @now and track.brief == @brief }
   claim every j in 0..@interrupts.size {
     every i in 0..j { @interrupts[i] != @interrupts[j] }
   }
@@ -49,7 +49,7 @@ pub type Scheduler {
     } else {
       track.stretch < @stretch
         and track.is_idle()
-        and track.now <= @since
+        and track.stack.now <= @since
         and are_apart(track.written, @cpu.gaps)
     }
   }
@@ -98,7 +98,7 @@ pub spec fn Scheduler.processor(self) -> Processor {
 }
 
 pub spec fn Scheduler.activity_of(self, id: TrackId) -> Activity {
-  if @tracks.get(id) is some(track) { track.activity } else { Activity {} }
+  if @tracks.get(id) is some(track) { track.stack.activity } else { Activity {} }
 }
 
 // This only holds between events, so it's a Feeder that claims it.
@@ -205,7 +205,7 @@ fn Scheduler.trim(edit self) {
   @events_until_trim = min_events_between_trims
   for _, edit track in @tracks {
     track.trim()
-    @events_until_trim += 1 + track.depth()
+    @events_until_trim += 1 + track.stack.depth()
   }
 }
 
@@ -280,8 +280,8 @@ pub fn Scheduler.finish(edit self, edit out: List<Row>) {
 
 spec fn Scheduler.has_finished(self, id: TrackId) -> Bool {
   @tracks.get(id) is some(track)
-    and rules.add_up_to(track.written, track.ticks)
-    and rules.account_for(track.written, track.activity.ended)
+    and rules.add_up_to(track.written, track.stack.ticks)
+    and rules.account_for(track.written, track.stack.activity.ended)
     and track.is_idle()
 }
 
@@ -301,7 +301,7 @@ pub spec fn Scheduler.adds_turn_of(self, before: Scheduler, event: Event) -> Boo
   }
 }
 
-spec fn Scheduler.ticks_of(self, id: TrackId) -> Int { @tracks.get(id)?.ticks else 0 }
+spec fn Scheduler.ticks_of(self, id: TrackId) -> Int { @tracks.get(id)?.stack.ticks else 0 }
 
 spec fn Scheduler.has_ticks_of(self, other: Scheduler) -> Bool {
   every id: TrackId { @ticks_of(id) == other.ticks_of(id) }
@@ -312,7 +312,7 @@ fn Scheduler.running(self) -> TrackId { @interrupts.last() else @cpu.turn.task }
 fn Scheduler.is_handling(self, id: TrackId) -> Bool {
   claim result == @activity_of(id).is_in(:handler)
 
-  @tracks.get(id) is some(track) and track.is_in(:handler)
+  @tracks.get(id) is some(track) and track.stack.is_in(:handler)
 }
 
 // Returns the track, with its clock brought up to now.
