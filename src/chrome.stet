@@ -66,15 +66,6 @@ fn add_instant(edit text: Text, row: Row, kind: Str, title: Str, args: Str) {
 }
 
 fn add_event(edit text: Text, phase: Str, track: TrackId, name: Str, rest: Str) {
-  text.add(",\n\{\"ph\":\"{phase}\",\"pid\":1,\"tid\":{thread_id(track)},")
+  text.add(",\n\{\"ph\":\"{phase}\",\"pid\":1,\"tid\":{track.number()},")
   text.add("\"name\":{json.quote(name)},{rest}}")
-}
-
-pub fn thread_id(track: TrackId) -> Int {
-  match track {
-    :cpu => 1
-    :unknown => 2
-    :task(name) => 3 + 2 * name
-    :interrupt(name) => 4 + 2 * name
-  }
 }

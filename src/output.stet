@@ -5,9 +5,9 @@ import ./ties { Ties }
 import ./trace { Names }
 import ./tsv
 
-pub table Format | header: Str   | footer: Str {
-  tsv            | tsv.header    | ""
-  json           | chrome.header | chrome.footer
+pub table Format | header: Str   | footer: Str   | reverses_ties: Bool {
+  tsv            | tsv.header    | ""            | false
+  json           | chrome.header | chrome.footer | true
 }
 
 // Prints the thinner's rows in the order that a format has them.
@@ -28,9 +28,10 @@ pub inline fn Printer.add<E>(
 ) {
   if rows.is_empty() { return }
   for row in rows {
-    match @format {
-      :tsv => @format.print_row(row, names, edit @text, print)
-      :json => @ties.add(row, settled => @format.print_row(settled, names, edit @text, print))
+    if @format.reverses_ties {
+      @ties.add(row, settled => @format.print_row(settled, names, edit @text, print))
+    } else {
+      @format.print_row(row, names, edit @text, print)
     }
   }
 

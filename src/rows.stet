@@ -17,6 +17,17 @@ pub fn TrackId.label(self, names: Names) -> Text {
   }
 }
 
+// A positive number that no other track has. It's the thread's id in JSON, so it mustn't change.
+// A task and an interrupt can share a name, so from 3 on, tasks are odd and interrupts are even.
+pub fn TrackId.number(self) -> Int {
+  match self {
+    :cpu => 1
+    :unknown => 2
+    :task(name) => 3 + 2 * name
+    :interrupt(name) => 4 + 2 * name
+  }
+}
+
 // An interrupt is a call of its handler, on the interrupt's own track.
 pub type Callee = function(Name) | handler
 

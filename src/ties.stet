@@ -3,7 +3,6 @@
 //
 // The thinner puts them out innermost first, and maybe with other rows in between. But it does so
 // at the tick where they end, so once a row comes that ends later, no more can tie with them.
-import ./chrome { thread_id }
 import ./rows { Row }
 
 pub type Ties {
@@ -29,10 +28,11 @@ fn can_tie(row: Row) -> Bool { row.detail is :call(_) | :summary(_) and row.star
 
 // Gives each set of tied spans the same places, in reverse order.
 fn reverse_ties(edit rows: [Row]) {
+  // The sort only brings each track's spans together, so any order of the tracks would do.
   spans = List
     .filled_by(rows.size, place => place)
     .filter(place => can_tie(rows[place]))
-    .sorted_by(place => thread_id(rows[place].track))
+    .sorted_by(place => rows[place].track.number())
 
   // The sort is stable, and on their own track, tied spans follow one another.
   for tied in spans.chunks_by(place => (rows[place].track, rows[place].start, rows[place].end)) {
