@@ -4,10 +4,9 @@ import io
 import system
 import ./input { Input, goes_to }
 import ./output { Format, Printer }
+import ./pipeline { BadLine, Pipeline }
 import ./policy { Limits }
-import ./rows { Row }
-import ./thinner { Thinner }
-import ./trace { Names, Ticks }
+import ./trace { Ticks }
 
 type FunctionName = Text where not it.is_empty(), "needs a function's name"
 
@@ -34,50 +33,47 @@ Options is cli.Cli {
   format as "--format"
 }
 
+fn Options.limits(self) -> Limits {
+  Options { brief, before, after, turns, slice, .. } = self
+  Limits { brief, before, after, turns, slice }
+}
+
+// Returns FILE, if writing to this stream would change it.
+fn Options.file_behind(self, stream: Path) -> Path? {
+  file = try @file?.path()
+  if goes_to(stream, file) { file } else { none }
+}
+
 type Failure =
-  | bad_line(number: Int, problem: trace.Problem)
+  | bad_line(BadLine)
   | input_is_output(Path)
   | read_failed(io.Error)
   | write_failed(io.Error)
 
 fn thin(options: Options, print: fn([u8]) fails Failure) {
-  Options { brief, before, after, turns, slice, .. } = options
-  var thinner = Thinner(Limits { brief, before, after, turns, slice })
-  var parser = trace.Parser(options.fold.map(name => system.raw_name_bytes(name)))
-  var printer = Printer(options.format), ready = List<Row>(), number = 0
-  input = Input.open(options.file?.path()) catch e { fail Failure.read_failed(e) }
-  print(options.format.header)
-
-  input.each_line(line => {
-    number += 1
-    parsed = parser.parse(line) catch problem { fail Failure.bad_line(number, problem) }
-    event = parsed else return
-    while thinner.release(event.at, edit ready) { printer.add(edit ready, parser.names, print) }
-
-    thinner.add(event)
-  }) catch e {
-    printer.flush(parser.names, print)
-    fail match e {
-      io.Error(reason) => Failure.read_failed(reason)
-      Failure(failure) => failure
-    }
+  input = Input.open(options.file?.path())
+  fold = options.fold.map(name => system.raw_name_bytes(name))
+  var pipeline = Pipeline.start(options.limits(), fold, options.format, print)
+  input.each_line(line => pipeline.add_line(line, print)) catch e {
+    pipeline.abandon(print)
+    fail e
   }
 
-  while thinner.release(none, edit ready) { printer.add(edit ready, parser.names, print) }
-
-  thinner.finish(edit ready)
-  printer.add(edit ready, parser.names, print)
-  printer.flush(parser.names, print)
-  print(options.format.footer)
+  pipeline.finish(print)
 }
 
 fn run(options: Options) {
-  if options.file?.path() is some(file) and goes_to("/dev/stdout", file) {
-    fail Failure.input_is_output(file)
-  }
+  if options.file_behind("/dev/stdout") is some(file) { fail Failure.input_is_output(file) }
 
+  // Reads and writes both fail with an io.Error, so a write's is wrapped as soon as it happens.
   io.with_stdout(add => {
-    thin(options, bytes => add(bytes) catch e { fail Failure.write_failed(e) })
+    thin(options, bytes => add(bytes) catch e { fail Failure.write_failed(e) }) catch e {
+      fail match e {
+        BadLine(line) => Failure.bad_line(line)
+        io.Error(reason) => Failure.read_failed(reason)
+        Failure(failure) => failure
+      }
+    }
   }) catch io.Error(e) {
     fail Failure.write_failed(e)
   }
@@ -85,14 +81,14 @@ fn run(options: Options) {
 
 fn report(failure: Failure, options: Options) -> u8 {
   (exit_code, message): (u8, Text) = match failure {
-    :bad_line(number, problem) => (1, "line {number}: {problem.message}")
+    :bad_line(line) => (1, "line {line.number}: {line.problem.message}")
     :input_is_output(file) => (2, "\"{file}\": the input and standard output are the same file")
     :read_failed(e) => (2, "{e}")
     :write_failed(e) => (3, "the output is incomplete: {e}")
   }
 
   // With `t >> t 2>&1`, even the message would damage the trace.
-  if options.file?.path() is some(file) and goes_to("/dev/stderr", file) { return exit_code }
+  if options.file_behind("/dev/stderr") is not none { return exit_code }
   io.report(exit_code, "thin-trace: {system.unquoted_line(message)}")
 }
 

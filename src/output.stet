@@ -17,7 +17,10 @@ pub type Printer {
   text: Text = "",  // reused for each row
 }
 
-pub fn Printer.new(format: Format) -> Printer { Printer { format } }
+pub fn Printer.start<E>(format: Format, print: fn([u8]) fails E) -> Printer {
+  print(format.header)
+  Printer { format }
+}
 
 // Takes the rows, and leaves the list empty. Some may be held until a later call, or `flush`.
 pub inline fn Printer.add<E>(
@@ -40,6 +43,11 @@ pub inline fn Printer.add<E>(
 
 pub fn Printer.flush<E>(edit self, names: Names, print: fn([u8]) fails E) {
   @ties.flush(row => @format.print_row(row, names, edit @text, print))
+}
+
+pub fn Printer.finish<E>(edit self, names: Names, print: fn([u8]) fails E) {
+  @flush(names, print)
+  print(@format.footer)
 }
 
 fn Format.print_row<E>(self, row: Row, names: Names, edit text: Text, print: fn([u8]) fails E) {
