@@ -124,6 +124,7 @@ pub fn Scheduler.apply(edit self, event: Event, policy: Policy, edit out: List<R
 fn Scheduler.running(self) -> TrackId { @interrupts.last() else @cpu.turn.task }
 
 fn Scheduler.run_until(edit self, at: Ticks) {
+  proved require at >= @now
   claim @differs_only_on(old self, @running())
   claim @activity_of(@running()) == (old self).activity_of(@running()).run(old @now, at)
   claim @now == at

@@ -99,7 +99,7 @@ pub type Track {
     }
   }
 
-// Says that no summary has anything that a barrier keeps, whether it's written or waiting.
+// Says that a barrier blocks no summary, whether it's written or waiting.
 spec fn Track.has_folded_outside(self, barrier: Barrier) -> Bool {
   rules.fold_nothing_at(@written, barrier)
     and every run in @runs { not barrier.blocks(run.start, run.end) }
@@ -250,13 +250,8 @@ pub fn Track.finish(edit self, edit out: List<Row>) {
 // Says whether the innermost call would be folded if it exited now.
 fn Track.can_fold(self, policy: Policy) -> Bool {
   frame = @stack.open[@stack.depth() - 1]
-  @stack.depth() > @kept
-    and policy.may_fold_call(
-      frame.start,
-      @stack.now,
-      @stack.ticks - frame.ticks_at_start,
-      frame.is_routine,
-    )
+  ticks = @stack.ticks - frame.ticks_at_start
+  @stack.depth() > @kept and policy.may_fold_call(frame.start, @stack.now, ticks, frame.is_routine)
 }
 
 // Says whether the innermost call would take its caller's run across an edge. That isn't known
