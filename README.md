@@ -138,7 +138,7 @@ calls a trace has, so the proofs are only as right as those files are.
 Only tested, mostly against a plain model on generated traces:
 - Reading the options and the lines, handing them to the proved code, and printing the rows.
 - That a FILE that changes is refused, and that no row or message goes into FILE
-  (test/unchanged.sh). The help, or the message about a wrong option, still can.
+  (test/file.sh). The help, or the message about a wrong option, still can.
 - That brief calls and turns do get folded, as do named calls and those inside them, and how many go
   in each run. A tool that folded nothing would keep all the rules above.
 - That a turn is never folded if it isn't brief, is `unknown`'s, or is ended by a gap or the end of
