@@ -26,3 +26,16 @@ test "the README's example" with scenarios {
     ]
   })
 }
+
+const busy: [u8] = embed "../examples/busy.trace"
+
+test "the README's example for a viewer" with scenarios {
+  with_tool(() => {
+    expect busy_spans("") == 33
+    expect busy_spans("--turns 200 --fold poll --slice 1000") == 7
+  })
+}
+
+fn busy_spans(options: Str) -> Int {
+  run_command("--format json {options}", input: busy).stdout.count(`"ph":"X"`)
+}
