@@ -63,7 +63,7 @@ spec fn shows_calls_at(barrier: Barrier, track_rows: [Row], calls: [EndedCall]) 
   }
 }
 
-// Rule 4, for windows.
+// Rule 4, for windows. Here and at an edge, it's only tested that each turn keeps its own row.
 pub spec fn windows_are_kept(events: [Event], limits: Limits, written: [Row]) -> Bool {
   every event in events {
     if event.action is :miss(_) {

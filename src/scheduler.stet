@@ -38,8 +38,8 @@ pub type Scheduler {
 }
   claim @since <= @cpu.turn.start <= @now - @cpu.turn.ticks
   claim every id in @interrupts { id is :interrupt(_) }
-  claim every id, track in @tracks { track.id == id and id != :cpu }
-  claim every _, track in @tracks { track.stack.now <= @now and track.brief == @brief }
+  claim every id, track in @tracks { track.id == id and id != :cpu and track.brief == @brief }
+  claim every _, track in @tracks { track.stack.now <= @now }
   claim every j in 0..@interrupts.size {
     every i in 0..j { @interrupts[i] != @interrupts[j] }
   }

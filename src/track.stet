@@ -145,7 +145,11 @@ pub fn Track.trim(edit self) {
 
 pub fn Track.wait_until(edit self, time: Ticks) { @stack.wait_until(time) }
 
-pub fn Track.run_until(edit self, time: Ticks) { @stack.run_until(time) }
+pub fn Track.run_until(edit self, time: Ticks) {
+  claim @stack.now == time and @stack.activity == (old @stack.activity).run(old @stack.now, time)
+
+  @stack.run_until(time)
+}
 
 pub fn Track.enter(edit self, callee: Callee, is_named: Bool, policy: Policy, edit out: List<Row>) {
   claim puts_out(old @written, @written, old out, out)
